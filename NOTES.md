@@ -1,0 +1,15 @@
+# Notes
+
+## Open questions for the owner
+- **What is an exact age?** Here it's whole years plus the part of a year since the last birthday, on the organizer's date, and only the average is rounded. Many organizers average whole years, so their rules can say that instead.
+- **Which routine gives way at a limit?** Here it's one that newly asks for a place, and among those the one that the coach listed last. It's withdrawn, with the reason, and the coach can reorder the entries and run again.
+- **Who bears what the organizer doesn't refund?** Here it's the dancers who would have had that money back, and not the whole team.
+- **Does a discount survive a change?** Here it doesn't. A routine whose cast changes is priced again by the fees supplied, less what was paid. A team on a special rate should supply that rate.
+
+## Rules that must always hold
+1. Every surviving routine fits exactly one size category and one age division, by exact ages and the organizer's rounding.
+2. A routine that no longer qualifies is reported and never quietly kept, and no routine is withdrawn without a true reason.
+3. No dancer and no division ends up with more entries than the organizer allows.
+4. The families' adjustments add up to the team's, to the cent.
+5. Nobody gets back more than they paid, or is charged for a routine that they left or that didn't change.
+6. Every lost eligibility for an overall award is reported, even of a routine that nobody left.

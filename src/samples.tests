@@ -1,0 +1,4 @@
+// Values that the tests of several modules share.
+import time { Date }
+
+pub fn date(text: Str) -> Date { Date.parse(text) else panic("a test's date is valid") }

@@ -1,4 +1,27 @@
 // Values that the tests of several modules share.
 import time { Date }
+import ./ages { AgeRule }
+import ./organizer { Division, Rules, SizeCategory, Span }
 
 pub fn date(text: Str) -> Date { Date.parse(text) else panic("a test's date is valid") }
+
+// The date of birth of someone who is exactly this old on the sample rules' date.
+pub fn born_aged(years: Int) -> Date { Date { year: 2027 - years, month: 1, day: 1 } }
+
+// There's no size for three dancers, and no division below 9 or above 19.
+pub fn sample_rules() -> Rules {
+  Rules {
+    age: AgeRule { on: date("2027-01-01"), rounding: :down },
+    sizes: Map.of_pairs([
+      ("Solo", SizeCategory { dancers: Span { min: 1, max: 1 } }),
+      ("Duet", SizeCategory { dancers: Span { min: 2, max: 2 } }),
+      ("Small", SizeCategory { dancers: Span { min: 4, max: 4 } }),
+      ("Large", SizeCategory { dancers: Span { min: 5 } }),
+    ]),
+    divisions: Map.of_pairs([
+      ("Junior", Division { ages: Span { min: 9, max: 11 } }),
+      ("Teen", Division { ages: Span { min: 12, max: 14 } }),
+      ("Senior", Division { ages: Span { min: 15, max: 19 } }),
+    ]),
+  }
+}

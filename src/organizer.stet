@@ -1,0 +1,127 @@
+// An organizer's rules, and the category that they put a routine in.
+import time { Date }
+import ./ages { AgeRule }
+
+// The whole numbers from `min` to `max`, including both. Without a `max` there's no upper end.
+pub data Span { min: Size = 0, max: Size? = none } where min <= (max else min), "min is above max"
+
+pub fn Span.has(self, number: Int) -> Bool { @min <= number and number <= (@max else number) }
+
+fn Span.overlaps(self, other: Span) -> Bool { @has(other.min) or other.has(@min) }
+
+pub data SizeCategory { dancers: Span }
+pub data Division { ages: Span }
+
+// Each map is keyed by the organizer's names, such as "Small group" or "Teen".
+pub data Rules { age: AgeRule, sizes: Map<Text, SizeCategory>, divisions: Map<Text, Division> }
+
+pub type RulesError = sizes_overlap(Text, Text) | divisions_overlap(Text, Text)
+
+RulesError is Shown {
+  fn text(self) -> Text {
+    match self {
+      :sizes_overlap(first, second) => "the sizes {first} and {second} overlap"
+      :divisions_overlap(first, second) => "the divisions {first} and {second} overlap"
+    }
+  }
+}
+
+// No number of dancers is in two sizes, and no age is in two divisions. Gaps are allowed.
+pub spec fn Rules.is_unambiguous(self) -> Bool {
+  sizes_are_apart = every name, size in @sizes {
+    every other_name, other in @sizes {
+      name == other_name or not size.dancers.overlaps(other.dancers)
+    }
+  }
+
+  divisions_are_apart = every name, division in @divisions {
+    every other_name, other in @divisions {
+      name == other_name or not division.ages.overlaps(other.ages)
+    }
+  }
+
+  sizes_are_apart and divisions_are_apart
+}
+
+pub fn Rules.validate(self) {
+  claim succeeds == @is_unambiguous()
+
+  for name, size in @sizes {
+    for other_name, other in @sizes {
+      if name != other_name and size.dancers.overlaps(other.dancers) {
+        fail RulesError.sizes_overlap(name, other_name)
+      }
+    }
+  }
+
+  for name, division in @divisions {
+    for other_name, other in @divisions {
+      if name != other_name and division.ages.overlaps(other.ages) {
+        fail RulesError.divisions_overlap(name, other_name)
+      }
+    }
+  }
+}
+
+// Where a routine competes. `age` is its dancers' average, as the organizer rounds it.
+pub data Category { size: Text, division: Text, age: Int }
+
+// Why a routine can't compete.
+pub type Reason = no_dancers | no_size_for(dancers: Int) | no_division_for(age: Int)
+
+pub type Standing = qualifies(Category) | withdrawn(Reason)
+
+fn Rules.size_for(self, dancers: Int) -> Text? {
+  for name, size in @sizes {
+    if size.dancers.has(dancers) { return name }
+  }
+
+  none
+}
+
+fn Rules.division_for(self, age: Int) -> Text? {
+  for name, division in @divisions {
+    if division.ages.has(age) { return name }
+  }
+
+  none
+}
+
+// Dancers with these dates of birth fit this category's size and division, and no others.
+pub spec fn Rules.fits_only(self, births: [Date], category: Category) -> Bool {
+  births.size > 0
+    and category.age == @age.average(births)
+    and @sizes.has(category.size)
+    and @divisions.has(category.division)
+    and (every name, size in @sizes { size.dancers.has(births.size) == (name == category.size) })
+    and (every name, division in @divisions {
+      division.ages.has(category.age) == (name == category.division)
+    })
+}
+
+// The reason is true of dancers with these dates of birth.
+pub spec fn Rules.rules_out(self, births: [Date], reason: Reason) -> Bool {
+  match reason {
+    :no_dancers => births.size == 0
+    :no_size_for(count) => count == births.size
+      and every _, size in @sizes { not size.dancers.has(count) }
+    :no_division_for(age) => births.size > 0
+      and age == @age.average(births)
+      and every _, division in @divisions { not division.ages.has(age) }
+  }
+}
+
+// Classifies a routine whose dancers have these dates of birth.
+pub fn Rules.classify(self, births: [Date]) -> Standing {
+  proved require @is_unambiguous()
+  claim match result {
+    :qualifies(category) => @fits_only(births, category)
+    :withdrawn(reason) => @rules_out(births, reason)
+  }
+
+  if births.is_empty() { return :withdrawn(:no_dancers) }
+  size = @size_for(births.size) else return :withdrawn(:no_size_for(births.size))
+  age = @age.average(births)
+  division = @division_for(age) else return :withdrawn(:no_division_for(age))
+  :qualifies(Category { size, division, age })
+}

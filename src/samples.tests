@@ -2,6 +2,7 @@
 import time { Date }
 import ./ages { AgeRule }
 import ./organizer { Division, Rules, SizeCategory, Span }
+import ./teams { Dancer, Entry, Team }
 
 pub fn date(text: Str) -> Date { Date.parse(text) else panic("a test's date is valid") }
 
@@ -23,5 +24,24 @@ pub fn sample_rules() -> Rules {
       ("Teen", Division { ages: Span { min: 12, max: 14 } }),
       ("Senior", Division { ages: Span { min: 15, max: 19 } }),
     ]),
+  }
+}
+
+// Ann and Eve are sisters, and Fay is a spare.
+pub fn sample_team() -> Team {
+  Team {
+    dancers: Map.of_pairs([
+      ("Ann", Dancer { family: "Abe", born: born_aged(10) }),
+      ("Bea", Dancer { family: "Bell", born: born_aged(11) }),
+      ("Cy", Dancer { family: "Cruz", born: born_aged(11) }),
+      ("Di", Dancer { family: "Das", born: born_aged(12) }),
+      ("Eve", Dancer { family: "Abe", born: born_aged(16) }),
+      ("Fay", Dancer { family: "Fox", born: born_aged(13) }),
+    ]),
+    entries: [
+      Entry { title: "Storm", cast: ["Ann", "Bea", "Cy", "Di", "Eve"], paid: 200 },
+      Entry { title: "Echo", cast: ["Di", "Eve"], paid: 150 },
+      Entry { title: "Wren", cast: ["Ann"], paid: 100 },
+    ],
   }
 }

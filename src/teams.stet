@@ -1,0 +1,53 @@
+// A team's dancers, and the entries that it has paid for.
+import time { Date }
+import ./money { Amount }
+
+// Dancers with the same `family` share one bill.
+pub data Dancer { family: Text, born: Date }
+
+// `cast` has the dancers' names. Each of them paid an equal share of `paid`.
+pub data Entry { title: Text, cast: List<Text>, paid: Amount }
+
+// `dancers` is keyed by name, and includes substitutes who aren't in any routine yet.
+pub data Team { dancers: Map<Text, Dancer>, entries: List<Entry> }
+
+pub type TeamError =
+  | born_too_late(dancer: Text, age_date: Date)
+  | repeated_title(Text)
+  | empty_cast(title: Text)
+  | unknown_dancer(title: Text, dancer: Text)
+  | repeated_dancer(title: Text, dancer: Text)
+
+TeamError is Shown {
+  fn text(self) -> Text {
+    match self {
+      :born_too_late(dancer, age_date) => "{dancer} was born after {age_date}, when ages are taken"
+      :repeated_title(title) => "two entries are called {title}"
+      :empty_cast(title) => "{title} has no dancers"
+      :unknown_dancer(title, dancer) => "{title} lists {dancer}, who isn't on the team"
+      :repeated_dancer(title, dancer) => "{title} lists {dancer} twice"
+    }
+  }
+}
+
+// `age_date` is the day on which the organizer takes ages.
+pub fn Team.validate(self, age_date: Date) {
+  for name, dancer in @dancers {
+    if dancer.born > age_date { fail TeamError.born_too_late(name, age_date) }
+  }
+
+  var titles = Set<Text>()
+  for entry in @entries {
+    if not titles.add(entry.title) { fail TeamError.repeated_title(entry.title) }
+    if entry.cast.is_empty() { fail TeamError.empty_cast(entry.title) }
+
+    var listed = Set<Text>()
+    for name in entry.cast {
+      if not @dancers.has(name) { fail TeamError.unknown_dancer(entry.title, name) }
+      if not listed.add(name) { fail TeamError.repeated_dancer(entry.title, name) }
+    }
+  }
+}
+
+// Returns the dates of birth of these dancers, who must be on the team.
+pub fn Team.births(self, cast: [Text]) -> List<Date> { cast.map(name => @dancers[name].born) }

@@ -2,6 +2,7 @@
 import time { Date }
 import ./ages { AgeRule }
 import ./organizer { Division, Rules, SizeCategory, Span }
+import ./roster { Change, Leave, Swap }
 import ./teams { Dancer, Entry, Team }
 
 pub fn date(text: Str) -> Date { Date.parse(text) else panic("a test's date is valid") }
@@ -44,4 +45,10 @@ pub fn sample_team() -> Team {
       Entry { title: "Wren", cast: ["Ann"], paid: 100 },
     ],
   }
+}
+
+pub fn leaves(dancer: Str, routine: Text? = none) -> Change { :leave(Leave { dancer, routine }) }
+
+pub fn swaps(dancer: Str, substitute: Str, routine: Text? = none) -> Change {
+  :swap(Swap { dancer, substitute, routine })
 }

@@ -1,0 +1,31 @@
+import ./organizer { Category }
+import ./samples { leaves, sample_rules, sample_team, swaps }
+
+fn amended(changes: List<Change>) -> Amendment {
+  amend(sample_rules(), sample_team(), Request { changes })
+}
+
+test "one injury moves two routines, and leaves the third alone" {
+  routines = amended([leaves("Eve")]).routines
+  expect routines[0].before == :qualifies(Category { size: "Large", division: "Teen", age: 12 })
+  expect routines[0].after == :qualifies(Category { size: "Small", division: "Junior", age: 11 })
+  expect routines[1].after == :qualifies(Category { size: "Solo", division: "Teen", age: 12 })
+  expect routines.map(routine => routine.is_affected()) == [true, true, false]
+}
+
+test "routines that no longer qualify are withdrawn" {
+  routines = amended([leaves("Ann"), leaves("Bea")]).routines
+  expect routines[0].after == :withdrawn(:no_size_for(3))
+  expect routines[2].after == :withdrawn(:no_dancers)
+}
+
+test "a routine says who left and who joined" {
+  storm = amended([leaves("Bea"), swaps("Cy", "Fay")]).routines[0]
+  expect storm.leavers() == ["Bea", "Cy"]
+  expect storm.joiners() == ["Fay"]
+}
+
+test "swaps that only reorder a cast don't affect it" {
+  storm = amended([swaps("Bea", "Fay"), swaps("Cy", "Bea"), swaps("Fay", "Cy")]).routines[0]
+  expect not storm.is_affected()
+}

@@ -1,4 +1,5 @@
 // The library's main call, `amend`.
+import json { Json }
 import ./organizer { Rules }
 import ./roster { Change }
 import ./routines { Routine }
@@ -10,6 +11,9 @@ pub data Request { changes: List<Change> }
 pub data Amendment {
   routines: List<Routine>,  // One for each paid entry, in the same order.
 }
+
+Request is Json
+Amendment is Json
 
 // Works out what the roster changes do to the team's paid entries.
 pub fn amend(rules: Rules, team: Team, request: Request) -> Amendment {

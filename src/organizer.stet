@@ -1,4 +1,5 @@
 // An organizer's rules, and the category that they put a routine in.
+import json { Json }
 import time { Date }
 import ./ages { AgeRule }
 
@@ -14,6 +15,8 @@ pub data Division { ages: Span }
 
 // Each map is keyed by the organizer's names, such as "Small group" or "Teen".
 pub data Rules { age: AgeRule, sizes: Map<Text, SizeCategory>, divisions: Map<Text, Division> }
+
+Rules is Json
 
 pub type RulesError = sizes_overlap(Text, Text) | divisions_overlap(Text, Text)
 

@@ -1,10 +1,13 @@
 // Roster changes, and the casts that they leave.
+import json { Json }
 import ./teams { Team }
 
 // Without a `routine`, a change applies to every routine that the dancer is in.
 pub type Change = leave(Leave) | swap(Swap)
 pub data Leave { dancer: Text, routine: Text? = none }
 pub data Swap { dancer: Text, substitute: Text, routine: Text? = none }
+
+pub Change is Json { tag = :member("type") }
 
 pub type Mistake =
   | unknown_dancer(Text)

@@ -1,4 +1,5 @@
 // A team's dancers, and the entries that it has paid for.
+import json { Json }
 import time { Date }
 import ./money { Amount }
 
@@ -10,6 +11,8 @@ pub data Entry { title: Text, cast: List<Text>, paid: Amount }
 
 // `dancers` is keyed by name, and includes substitutes who aren't in any routine yet.
 pub data Team { dancers: Map<Text, Dancer>, entries: List<Entry> }
+
+Team is Json
 
 pub type TeamError =
   | born_too_late(dancer: Text, age_date: Date)

@@ -1,0 +1,6 @@
+{
+  "changes": [
+    {"type": "swap", "dancer": "Mia", "substitute": "Zoe", "routine": "Tides"},
+    {"type": "leave", "dancer": "Mia"}
+  ]
+}

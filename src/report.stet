@@ -1,0 +1,60 @@
+// Writes an amendment for a coach to read.
+import printf
+import ./amendments { Amendment }
+import ./organizer { Category, Reason }
+import ./routines { Routine }
+
+pub fn render(amendment: Amendment) -> Text {
+  affected = amendment.routines.filter(routine => routine.is_affected())
+  withdrawn = affected.filter(routine => routine.after is :withdrawn(_))
+  amended = affected.filter(routine => routine.after is :qualifies(_))
+  unchanged = amendment.routines.filter(routine => not routine.is_affected())
+  sections = [
+    section("Withdrawn", withdrawn.flat_map(routine_lines)),
+    section("Amended", amended.flat_map(routine_lines)),
+    section("Unchanged", unchanged.map(headline)),
+  ]
+  sections.filter(text => not text.is_empty()).join("\n")
+}
+
+// Returns nothing if there are no lines.
+fn section(heading: Str, lines: [Text]) -> Text {
+  if lines.is_empty() { return "" }
+  "{heading}\n" + lines.map(line => "  {printf.replace_control_chars(line)}\n").join("")
+}
+
+fn headline(routine: Routine) -> Text {
+  "{routine.entry.title}: " + match routine.after {
+    :qualifies(category) => category_text(category)
+    :withdrawn(reason) => reason_text(reason)
+  }
+}
+
+fn routine_lines(routine: Routine) -> List<Text> {
+  var lines: List<Text> = [headline(routine)]
+  if routine.before != routine.after {
+    lines.push(match routine.before {
+      :qualifies(category) => "  was: {category_text(category)}"
+      :withdrawn(reason) => "  didn't qualify as paid for: {reason_text(reason)}"
+    })
+  }
+
+  groups = [("out", routine.leavers()), ("in", routine.joiners()), ("cast", routine.cast)]
+  for (label, names) in groups {
+    if not names.is_empty() { lines.push("  {label}: {names.join(", ")}") }
+  }
+
+  lines
+}
+
+fn category_text(category: Category) -> Text {
+  "{category.division} {category.size}, age {category.age}"
+}
+
+fn reason_text(reason: Reason) -> Text {
+  match reason {
+    :no_dancers => "no dancers are left"
+    :no_size_for(count) => "no size category takes {count.with_noun("dancer", "dancers")}"
+    :no_division_for(age) => "no division takes an average age of {age}"
+  }
+}

@@ -1,12 +1,14 @@
+Withdrawn
+  Echo: Dev would be over the limit of 1 entry in Solo
+    was: Teen Duet/Trio, age 14
+    out: Mia
+    cast: Dev
+
 Amended
   Storm: Junior Small Group, age 11
     was: Teen Large Group, age 12
     out: Mia
     cast: Ava, Bea, Cleo, Dev, Elin
-  Echo: Teen Solo, age 12
-    was: Teen Duet/Trio, age 14
-    out: Mia
-    cast: Dev
   Tides: Teen Duet/Trio, age 12
     was: Teen Duet/Trio, age 13
     out: Mia

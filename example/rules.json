@@ -1,14 +1,15 @@
 {
   "age": {"on": "2027-01-01", "rounding": "down"},
   "sizes": {
-    "Solo": {"dancers": {"min": 1, "max": 1}},
+    "Solo": {"dancers": {"min": 1, "max": 1}, "max_entries_per_dancer": 1},
     "Duet/Trio": {"dancers": {"min": 2, "max": 3}},
     "Small Group": {"dancers": {"min": 4, "max": 5}},
     "Large Group": {"dancers": {"min": 6}}
   },
   "divisions": {
     "Junior": {"ages": {"min": 9, "max": 11}},
-    "Teen": {"ages": {"min": 12, "max": 14}},
+    "Teen": {"ages": {"min": 12, "max": 14}, "max_entries": 5},
     "Senior": {"ages": {"min": 15, "max": 19}}
-  }
+  },
+  "max_entries_per_dancer": 4
 }

@@ -1,8 +1,9 @@
 // The library's main call, `amend`.
 import json { Json }
-import ./organizer { Rules }
+import ./entry_limits { entry_count }
+import ./organizer { Limit, Rules }
 import ./roster { Change }
-import ./routines { Routine }
+import ./routines { Routine, reclassify }
 import ./teams { Team }
 
 // Roster changes that are sent to the organizer together.
@@ -27,7 +28,18 @@ pub fn amend(rules: Rules, team: Team, request: Request) -> Amendment {
     every routine in result.routines {
       match routine.after {
         :qualifies(category) => rules.fits_only(team.births(routine.cast), category)
+        :withdrawn(:over_limit(limit, allowed)) =>
+          rules.max_entries(limit) == allowed and entry_count(result.routines, limit) == allowed
         :withdrawn(reason) => rules.rules_out(team.births(routine.cast), reason)
+      }
+    }
+  }
+
+  // No dancer or division has too many entries.
+  claim if succeeds {
+    every limit: Limit {
+      if rules.max_entries(limit) is some(allowed) {
+        entry_count(result.routines, limit) <= allowed
       }
     }
   }
@@ -36,12 +48,5 @@ pub fn amend(rules: Rules, team: Team, request: Request) -> Amendment {
   team.validate(rules.age.on)
 
   casts = roster.casts_after(team, request.changes)
-  var routines = List<Routine>()
-  for index, entry in team.entries {
-    cast = casts[index]
-    before = rules.classify(team.births(entry.cast))
-    routines.push(Routine { entry, cast, before, after: rules.classify(team.births(cast)) })
-  }
-
-  Amendment { routines }
+  Amendment { routines: entry_limits.enforce(rules, reclassify(rules, team, casts)) }
 }

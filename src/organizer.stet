@@ -10,11 +10,18 @@ pub fn Span.has(self, number: Int) -> Bool { @min <= number and number <= (@max 
 
 fn Span.overlaps(self, other: Span) -> Bool { @has(other.min) or other.has(@min) }
 
-pub data SizeCategory { dancers: Span }
-pub data Division { ages: Span }
+pub data SizeCategory { dancers: Span, max_entries_per_dancer: Size? = none }
+
+// `max_entries` is how many routines one team may enter in the division.
+pub data Division { ages: Span, max_entries: Size? = none }
 
 // Each map is keyed by the organizer's names, such as "Small group" or "Teen".
-pub data Rules { age: AgeRule, sizes: Map<Text, SizeCategory>, divisions: Map<Text, Division> }
+pub data Rules {
+  age: AgeRule,
+  sizes: Map<Text, SizeCategory>,
+  divisions: Map<Text, Division>,
+  max_entries_per_dancer: Size? = none,
+}
 
 Rules is Json
 
@@ -66,11 +73,28 @@ pub fn Rules.validate(self) {
   }
 }
 
+// What the organizer may limit: a dancer's entries, a dancer's entries of one size, and the team's
+// entries in a division.
+pub type Limit = dancer(Text) | dancer_in_size(dancer: Text, size: Text) | division(Text)
+
+// Returns none if any number is allowed.
+pub fn Rules.max_entries(self, limit: Limit) -> Size? {
+  match limit {
+    :dancer(_) => @max_entries_per_dancer
+    :dancer_in_size(_, size) => (try @sizes.get(size)).max_entries_per_dancer
+    :division(division) => (try @divisions.get(division)).max_entries
+  }
+}
+
 // Where a routine competes. `age` is its dancers' average, as the organizer rounds it.
 pub data Category { size: Text, division: Text, age: Int }
 
 // Why a routine can't compete.
-pub type Reason = no_dancers | no_size_for(dancers: Int) | no_division_for(age: Int)
+pub type Reason =
+  | no_dancers
+  | no_size_for(dancers: Int)
+  | no_division_for(age: Int)
+  | over_limit(limit: Limit, allowed: Size)
 
 pub type Standing = qualifies(Category) | withdrawn(Reason)
 
@@ -105,6 +129,7 @@ pub spec fn Rules.fits_only(self, births: [Date], category: Category) -> Bool {
 // The reason is true of dancers with these dates of birth.
 pub spec fn Rules.rules_out(self, births: [Date], reason: Reason) -> Bool {
   match reason {
+    :over_limit(_, _) => false  // That depends on the other routines, and not on these dancers.
     :no_dancers => births.size == 0
     :no_size_for(count) => count == births.size
       and every _, size in @sizes { not size.dancers.has(count) }

@@ -1,7 +1,7 @@
 // Writes an amendment for a coach to read.
 import printf
 import ./amendments { Amendment }
-import ./organizer { Category, Reason }
+import ./organizer { Category, Limit, Reason }
 import ./routines { Routine }
 
 pub fn render(amendment: Amendment) -> Text {
@@ -56,5 +56,15 @@ fn reason_text(reason: Reason) -> Text {
     :no_dancers => "no dancers are left"
     :no_size_for(count) => "no size category takes {count.with_noun("dancer", "dancers")}"
     :no_division_for(age) => "no division takes an average age of {age}"
+    :over_limit(limit, allowed) => limit_text(limit, allowed)
+  }
+}
+
+fn limit_text(limit: Limit, allowed: Int) -> Text {
+  over = "would be over the limit of {allowed.with_noun("entry", "entries")}"
+  match limit {
+    :dancer(name) => "{name} {over}"
+    :dancer_in_size(name, size) => "{name} {over} in {size}"
+    :division(division) => "the team {over} in {division}"
   }
 }

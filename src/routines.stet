@@ -1,9 +1,35 @@
 // One routine, as it was paid for and as it stands after the roster changes.
-import ./organizer { Standing }
-import ./teams { Entry }
+import ./organizer { Rules, Standing }
+import ./teams { Entry, Team }
 
 // `before` is the standing of the entry's own cast, and `after` is that of `cast`.
 pub data Routine { entry: Entry, cast: List<Text>, before: Standing, after: Standing }
+
+// Pairs each of the team's entries with its new cast, and classifies it before and after.
+pub fn reclassify(rules: Rules, team: Team, casts: [List<Text>]) -> List<Routine> {
+  proved require rules.is_unambiguous()
+
+  claim result.size == team.entries.size
+  claim every index, routine in result {
+    routine.entry == team.entries[index] and routine.cast == casts[index]
+  }
+
+  claim every routine in result {
+    match routine.after {
+      :qualifies(category) => rules.fits_only(team.births(routine.cast), category)
+      :withdrawn(reason) => rules.rules_out(team.births(routine.cast), reason)
+    }
+  }
+
+  var routines = List<Routine>()
+  for index, entry in team.entries {
+    cast = casts[index]
+    before = rules.classify(team.births(entry.cast))
+    routines.push(Routine { entry, cast, before, after: rules.classify(team.births(cast)) })
+  }
+
+  routines
+}
 
 // Returns the dancers who paid for this routine and are no longer in it.
 pub fn Routine.leavers(self) -> List<Text> { names_not_in(@entry.cast, @cast) }

@@ -1,6 +1,7 @@
 // Values that the tests of several modules share.
 import time { Date }
 import ./ages { AgeRule }
+import ./amendments { Amendment, Request }
 import ./organizer { Division, Rules, SizeCategory, Span }
 import ./roster { Change, Leave, Swap }
 import ./teams { Dancer, Entry, Team }
@@ -51,4 +52,8 @@ pub fn leaves(dancer: Str, routine: Text? = none) -> Change { :leave(Leave { dan
 
 pub fn swaps(dancer: Str, substitute: Str, routine: Text? = none) -> Change {
   :swap(Swap { dancer, substitute, routine })
+}
+
+pub fn amend_early(rules: Rules, team: Team, changes: List<Change>) -> Amendment {
+  amendments.amend(rules, team, Request { changes })
 }

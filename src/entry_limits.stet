@@ -1,0 +1,180 @@
+// Keeps a team within the organizer's limits on entries, by withdrawing the routines that don't
+// fit. A routine takes one *place* under each limit that it counts toward.
+import ./organizer { Limit, Rules, Standing }
+import ./routines { Routine }
+
+pub spec fn counts_toward(cast: [Text], standing: Standing, limit: Limit) -> Bool {
+  standing is :qualifies(category) and match limit {
+    :dancer(name) => cast.has(name)
+    :dancer_in_size(name, size) => cast.has(name) and size == category.size
+    :division(division) => division == category.division
+  }
+}
+
+// The number of surviving routines that count toward a limit.
+pub spec fn entry_count(routines: [Routine], limit: Limit) -> Int {
+  routines.count(routine => counts_toward(routine.cast, routine.after, limit))
+}
+
+fn places(cast: [Text], standing: Standing) -> Set<Limit> {
+  claim every limit: Limit { result.has(limit) == counts_toward(cast, standing, limit) }
+
+  var needed = Set<Limit>()
+  :qualifies(category) = standing else return needed
+  for name in cast {
+    needed.add(Limit.dancer(name))
+    needed.add(Limit.dancer_in_size(name, category.size))
+  }
+
+  needed.add(Limit.division(category.division))
+  needed
+}
+
+// How many places are taken under each limit.
+type Tally { counts: Map<Limit, Size> = Map() }
+
+fn Tally.count(self, limit: Limit) -> Size { @counts.get(limit) else 0 }
+
+fn Tally.add(edit self, needed: Set<Limit>) {
+  claim every limit: Limit {
+    @count(limit) == (old self).count(limit) + if needed.has(limit) { 1 } else { 0 }
+  }
+
+  for limit in needed { @counts.get_or_insert(limit, 0) += 1 }
+}
+
+// Returns the first of these limits that has no place left, and how many entries it allows.
+fn Tally.first_full(self, rules: Rules, needed: Set<Limit>) -> (Limit, Size)? {
+  for limit in needed {
+    if rules.max_entries(limit) is some(allowed) and @count(limit) >= allowed {
+      return (limit, allowed)
+    }
+  }
+
+  none
+}
+
+// Says which routines get their places first: those that fit, in the coach's order, without taking
+// a place that another routine has paid for and still needs.
+fn priorities(rules: Rules, routines: [Routine]) -> List<Bool> {
+  var reserved = Tally {}, new_places = List<Set<Limit>>()
+  for routine in routines {
+    paid_for = places(routine.entry.cast, routine.before)
+    needed = places(routine.cast, routine.after)
+    reserved.add(needed.intersection(paid_for))
+    new_places.push(needed.difference(paid_for))
+  }
+
+  var goes_first = List<Bool>()
+  for needed in new_places {
+    fits = reserved.first_full(rules, needed) is none
+    if fits { reserved.add(needed) }
+    goes_first.push(fits)
+  }
+
+  goes_first
+}
+
+type Verdict = waiting | admitted | refused(Limit, Size)
+type Candidate { routine: Routine, verdict: Verdict = :waiting }
+
+spec fn Candidate.needs(self, limit: Limit) -> Bool {
+  counts_toward(@routine.cast, @routine.after, limit)
+}
+
+fn Candidate.outcome(self) -> Routine {
+  :refused(limit, allowed) = @verdict else return @routine
+  Routine { ..@routine, after: :withdrawn(:over_limit(limit, allowed)) }
+}
+
+type Admissions { rules: Rules, candidates: List<Candidate>, taken: Tally = Tally {} }
+  claim every limit: Limit {
+    @taken.count(limit)
+      == @candidates.count(candidate => candidate.verdict is :admitted and candidate.needs(limit))
+  }
+  claim every limit: Limit {
+    if @rules.max_entries(limit) is some(allowed) { @taken.count(limit) <= allowed }
+  }
+  claim every candidate in @candidates {
+    if candidate.verdict is :refused(limit, allowed) {
+      candidate.needs(limit)
+        and @rules.max_entries(limit) == allowed
+        and @taken.count(limit) == allowed
+    }
+  }
+
+// Gives a waiting routine its places, or refuses it if one of its limits is full.
+fn Admissions.decide(edit self, index: Int) {
+  if @candidates[index].verdict is not :waiting { return }
+
+  routine = @candidates[index].routine
+  needed = places(routine.cast, routine.after)
+  if @taken.first_full(@rules, needed) is some((limit, allowed)) {
+    @candidates[index].verdict = :refused(limit, allowed)
+  } else {
+    @taken.add(needed)
+    @candidates[index].verdict = :admitted
+  }
+}
+
+fn Admissions.outcomes(self) -> List<Routine> {
+  proved require every candidate in @candidates { candidate.verdict is not :waiting }
+
+  claim every limit: Limit { entry_count(result, limit) == @taken.count(limit) }
+
+  prove every limit: Limit {
+    @taken.count(limit)
+      == @candidates.count(it => counts_toward(it.outcome().cast, it.outcome().after, limit))
+  } by {
+    count_same(
+      @candidates,
+      it => it.verdict is :admitted and it.needs(limit),
+      it => counts_toward(it.outcome().cast, it.outcome().after, limit),
+    )
+  }
+
+  @candidates.map(candidate => candidate.outcome())
+}
+
+// `decided` is `routine`, either as it was or withdrawn over a limit that it counted toward.
+pub spec fn is_kept_or_withdrawn(routine: Routine, decided: Routine) -> Bool {
+  decided == routine
+    or (decided == Routine { ..routine, after: decided.after }
+      and decided.after is :withdrawn(:over_limit(limit, _))
+      and counts_toward(routine.cast, routine.after, limit))
+}
+
+// Returns the same routines, with those that would break a limit withdrawn.
+pub fn enforce(rules: Rules, routines: [Routine]) -> List<Routine> {
+  proved require every routine in routines { routine.after is not :withdrawn(:over_limit(_, _)) }
+
+  claim result.size == routines.size
+  claim every index, routine in routines { is_kept_or_withdrawn(routine, result[index]) }
+
+  // No limit is broken.
+  claim every limit: Limit {
+    if rules.max_entries(limit) is some(allowed) { entry_count(result, limit) <= allowed }
+  }
+
+  // A routine is only withdrawn over a limit that the survivors fill.
+  claim every routine in result {
+    if routine.after is :withdrawn(:over_limit(limit, allowed)) {
+      rules.max_entries(limit) == allowed and entry_count(result, limit) == allowed
+    }
+  }
+
+  goes_first = priorities(rules, routines)
+  var admissions = Admissions { rules, candidates: routines.map(routine => Candidate { routine }) }
+  for index in 0..routines.size {
+    if goes_first[index] { admissions.decide(index) }
+  }
+
+  // The rest may still fit, in places that were reserved for a routine that has been refused.
+  for index in 0..routines.size {
+    invariant every done in 0..index { admissions.candidates[done].verdict is not :waiting }
+
+    admissions.decide(index)
+  }
+
+  admissions.outcomes()
+}

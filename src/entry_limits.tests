@@ -1,0 +1,63 @@
+import ./roster { Change }
+import ./samples { amend_early, leaves, sample_rules, sample_team, swaps }
+import ./teams { Entry }
+
+// Enters routines called A, B and so on with these casts, and returns the limit, if any, that each
+// is withdrawn over.
+fn limits_hit(rules: Rules, casts: [Str], changes: List<Change>) -> List<Limit?> {
+  var team = sample_team()
+  team.entries.clear()
+  for index, names in casts {
+    cast = names.words().map(name => "{name}")
+    team.entries.push(Entry { title: "ABCD"[index..index + 1], cast, paid: 0 })
+  }
+
+  amend_early(rules, team, changes).routines.map(limit_hit)
+}
+
+fn limit_hit(routine: Routine) -> Limit? {
+  if routine.after is :withdrawn(:over_limit(limit, _)) { limit } else { none }
+}
+
+fn limited(per_dancer: Size? = none, teens: Size? = none, solos: Size? = none) -> Rules {
+  var rules = sample_rules()
+  rules.max_entries_per_dancer = per_dancer
+  rules.divisions["Teen"].max_entries = teens
+  rules.sizes["Solo"].max_entries_per_dancer = solos
+  rules
+}
+
+test "a substitute who is at the limit keeps the routine that they paid for" {
+  expect limits_hit(limited(per_dancer: 1), ["Ann Bea", "Fay"], [swaps("Ann", "Fay")])
+    == [:dancer("Fay"), none]
+}
+
+test "a duet that becomes a second solo is withdrawn" {
+  expect limits_hit(limited(solos: 1), ["Di Eve", "Di"], [leaves("Eve")])
+    == [:dancer_in_size("Di", "Solo"), none]
+}
+
+test "a routine that moves into a full division gives way, even to one that changed too" {
+  changes: List<Change> = [leaves("Ann"), swaps("Fay", "Bea")]
+  expect limits_hit(limited(teens: 1), ["Ann Di", "Fay Eve"], changes) == [:division("Teen"), none]
+}
+
+test "of two routines that want the last place, the one listed first gets it" {
+  expect limits_hit(limited(teens: 1), ["Ann Di", "Ann Fay"], [leaves("Ann")])
+    == [none, :division("Teen")]
+}
+
+test "a withdrawn routine frees its other places" {
+  changes: List<Change> = [leaves("Ann"), swaps("Fay", "Bea")]
+  expect limits_hit(limited(per_dancer: 1, teens: 1), ["Ann Di", "Fay Eve", "Bea"], changes)
+    == [none, :dancer("Bea"), none]
+}
+
+test "entries that were over a limit already are reported, unless the changes mend that" {
+  expect limits_hit(limited(solos: 1), ["Di", "Di"], []) == [none, :dancer_in_size("Di", "Solo")]
+  expect limits_hit(limited(solos: 1), ["Di", "Di"], [swaps("Di", "Fay", "A")]) == [none, none]
+}
+
+test "a limit of zero admits nothing" {
+  expect limits_hit(limited(teens: 0), ["Di", "Ann"], []) == [:division("Teen"), none]
+}

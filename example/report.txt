@@ -18,3 +18,11 @@ Amended
 Unchanged
   Neon: Teen Small Group, age 12
   Wren: Teen Solo, age 12
+
+Organizer's charges
+  Routine  New fee  Forfeited  Change fee    Paid  Adjustment
+  Storm     275.00      12.50       10.00  300.00       -2.50
+  Echo        0.00      75.00        0.00  150.00      -75.00
+  Tides     225.00       0.00       10.00  225.00       10.00
+
+The team gets back 67.50.

@@ -1,20 +1,34 @@
 // The library's main call, `amend`.
 import json { Json }
+import time { Date }
+import ./charges { Charge, charge_for, total_of }
+import ./deadlines
 import ./entry_limits { entry_count }
+import ./money { Money }
 import ./organizer { Limit, Rules }
 import ./roster { Change }
 import ./routines { Routine, reclassify }
 import ./teams { Team }
 
 // Roster changes that are sent to the organizer together.
-pub data Request { changes: List<Change> }
+pub data Request { submitted: Date, changes: List<Change> }
 
 pub data Amendment {
   routines: List<Routine>,  // One for each paid entry, in the same order.
+  charges: List<Charge>,    // One for each affected routine.
+  team_adjustment: Money,   // What the team owes the organizer, or if it's negative, gets back.
 }
 
 Request is Json
 Amendment is Json
+
+pub data LateSubstitute { title: Text, dancer: Text }
+
+LateSubstitute is Shown {
+  fn text(self) -> Text {
+    "{@dancer} can't join {@title}, as the deadline for substitutes has passed"
+  }
+}
 
 // Works out what the roster changes do to the team's paid entries.
 pub fn amend(rules: Rules, team: Team, request: Request) -> Amendment {
@@ -44,9 +58,29 @@ pub fn amend(rules: Rules, team: Team, request: Request) -> Amendment {
     }
   }
 
+  // The team's adjustment is the sum of the organizer's charges.
+  claim if succeeds {
+    result.team_adjustment == result.charges.sum(charge => charge.adjustment)
+  }
+
   rules.validate()
   team.validate(rules.age.on)
 
   casts = roster.casts_after(team, request.changes)
-  Amendment { routines: entry_limits.enforce(rules, reclassify(rules, team, casts)) }
+  routines = entry_limits.enforce(rules, reclassify(rules, team, casts))
+  terms = deadlines.terms_on(rules.deadlines, request.submitted)
+  if not terms.allows_substitutes { refuse_substitutes(routines) }
+
+  affected = routines.filter(routine => routine.is_affected())
+  charges = affected.map(routine => charge_for(rules, terms, routine))
+  Amendment { routines, charges, team_adjustment: total_of(charges) }
+}
+
+fn refuse_substitutes(routines: [Routine]) {
+  for routine in routines {
+    joiners = routine.joiners()
+    if joiners.first() is some(dancer) {
+      fail LateSubstitute { title: routine.entry.title, dancer }
+    }
+  }
 }

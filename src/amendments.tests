@@ -1,8 +1,9 @@
+import ./deadlines { Deadline }
 import ./organizer { Category }
-import ./samples { leaves, sample_rules, sample_team, swaps }
+import ./samples { amend_early, date, leaves, sample_rules, sample_team, swaps }
 
 fn amended(changes: List<Change>) -> Amendment {
-  amend(sample_rules(), sample_team(), Request { changes })
+  amend_early(sample_rules(), sample_team(), changes)
 }
 
 test "one injury moves two routines, and leaves the third alone" {
@@ -28,4 +29,23 @@ test "a routine says who left and who joined" {
 test "swaps that only reorder a cast don't affect it" {
   storm = amended([swaps("Bea", "Fay"), swaps("Cy", "Bea"), swaps("Fay", "Cy")]).routines[0]
   expect not storm.is_affected()
+}
+
+test "only affected routines are priced again" {
+  var team = sample_team()
+  team.entries[2].paid = 80
+  amendment = amend_early(sample_rules(), team, [leaves("Eve")])
+  expect amendment.charges.map(charge => charge.title) == ["Storm", "Echo"]
+  expect amendment.team_adjustment == -30
+}
+
+test "once substitutions close, a dancer can still leave" {
+  var rules = sample_rules()
+  rules.deadlines = [Deadline { after: date("2026-12-31"), allows_substitutes: false }]
+  expect amend_early(rules, sample_team(), [swaps("Eve", "Fay")]) fails LateSubstitute {
+    title: "Storm",
+    dancer: "Fay",
+  }
+
+  expect amend_early(rules, sample_team(), [leaves("Eve")]).team_adjustment == -30
 }

@@ -2,3 +2,12 @@
 
 pub type Money = Decimal(2)
 pub type Amount = Money where it >= 0
+pub type Percent = Int where 0 <= it <= 100
+
+pub data TooLarge {}
+
+TooLarge is Shown {
+  fn text(self) -> Text { "the amounts are too large to add up" }
+}
+
+pub fn add(a: Money, b: Money) -> Money { a.checked_add(b) else fail TooLarge {} }

@@ -2,6 +2,8 @@
 import json { Json }
 import time { Date }
 import ./ages { AgeRule }
+import ./deadlines { Deadline }
+import ./money { Amount }
 
 // The whole numbers from `min` to `max`, including both. Without a `max` there's no upper end.
 pub data Span { min: Size = 0, max: Size? = none } where min <= (max else min), "min is above max"
@@ -10,7 +12,8 @@ pub fn Span.has(self, number: Int) -> Bool { @min <= number and number <= (@max 
 
 fn Span.overlaps(self, other: Span) -> Bool { @has(other.min) or other.has(@min) }
 
-pub data SizeCategory { dancers: Span, max_entries_per_dancer: Size? = none }
+pub type Fee = per_dancer(Amount) | per_routine(Amount)
+pub data SizeCategory { dancers: Span, fee: Fee, max_entries_per_dancer: Size? = none }
 
 // `max_entries` is how many routines one team may enter in the division.
 pub data Division { ages: Span, max_entries: Size? = none }
@@ -21,6 +24,7 @@ pub data Rules {
   sizes: Map<Text, SizeCategory>,
   divisions: Map<Text, Division>,
   max_entries_per_dancer: Size? = none,
+  deadlines: List<Deadline> = [],
 }
 
 Rules is Json

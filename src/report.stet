@@ -1,6 +1,9 @@
 // Writes an amendment for a coach to read.
 import printf
+import unicode
 import ./amendments { Amendment }
+import ./charges { Charge }
+import ./money { Money }
 import ./organizer { Category, Limit, Reason }
 import ./routines { Routine }
 
@@ -13,6 +16,8 @@ pub fn render(amendment: Amendment) -> Text {
     section("Withdrawn", withdrawn.flat_map(routine_lines)),
     section("Amended", amended.flat_map(routine_lines)),
     section("Unchanged", unchanged.map(headline)),
+    section("Organizer's charges", charge_lines(amendment.charges)),
+    "The team {balance_text(amendment.team_adjustment)}.\n",
   ]
   sections.filter(text => not text.is_empty()).join("\n")
 }
@@ -66,5 +71,36 @@ fn limit_text(limit: Limit, allowed: Int) -> Text {
     :dancer(name) => "{name} {over}"
     :dancer_in_size(name, size) => "{name} {over} in {size}"
     :division(division) => "the team {over} in {division}"
+  }
+}
+
+fn charge_lines(charges: [Charge]) -> List<Text> {
+  if charges.is_empty() { return [] }
+
+  var rows: List<List<Text>> = [
+    ["Routine", "New fee", "Forfeited", "Change fee", "Paid", "Adjustment"],
+  ]
+  for charge in charges {
+    amounts: List<Money> = [
+      charge.fee,
+      charge.forfeited,
+      charge.change_fee,
+      charge.paid,
+      charge.adjustment,
+    ]
+    rows.push([charge.title] + amounts.map(amount => amount.text()))
+  }
+
+  aligned = unicode.format_table(rows, [:left, :right, :right, :right, :right, :right])
+  aligned.lines().map(line => "{line}")
+}
+
+fn balance_text(adjustment: Money) -> Text {
+  if adjustment > 0 {
+    "owes {adjustment}"
+  } else if adjustment < 0 {
+    "gets back {adjustment.text().trim_prefix("-")}"
+  } else {
+    "owes nothing"
   }
 }

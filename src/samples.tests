@@ -16,10 +16,10 @@ pub fn sample_rules() -> Rules {
   Rules {
     age: AgeRule { on: date("2027-01-01"), rounding: :down },
     sizes: Map.of_pairs([
-      ("Solo", SizeCategory { dancers: Span { min: 1, max: 1 } }),
-      ("Duet", SizeCategory { dancers: Span { min: 2, max: 2 } }),
-      ("Small", SizeCategory { dancers: Span { min: 4, max: 4 } }),
-      ("Large", SizeCategory { dancers: Span { min: 5 } }),
+      ("Solo", SizeCategory { dancers: Span { min: 1, max: 1 }, fee: :per_routine(100) }),
+      ("Duet", SizeCategory { dancers: Span { min: 2, max: 2 }, fee: :per_routine(150) }),
+      ("Small", SizeCategory { dancers: Span { min: 4, max: 4 }, fee: :per_dancer(55) }),
+      ("Large", SizeCategory { dancers: Span { min: 5 }, fee: :per_dancer(40) }),
     ]),
     divisions: Map.of_pairs([
       ("Junior", Division { ages: Span { min: 9, max: 11 } }),
@@ -55,5 +55,5 @@ pub fn swaps(dancer: Str, substitute: Str, routine: Text? = none) -> Change {
 }
 
 pub fn amend_early(rules: Rules, team: Team, changes: List<Change>) -> Amendment {
-  amendments.amend(rules, team, Request { changes })
+  amendments.amend(rules, team, Request { submitted: date("2027-01-01"), changes })
 }

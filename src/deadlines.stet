@@ -1,0 +1,34 @@
+// The organizer's deadlines, and the terms that they set for a change on a given day.
+import time { Date }
+import ./money { Amount, Percent }
+
+// What applies to changes that are submitted later than the day `after`.
+pub data Deadline {
+  after: Date,
+  refund_percent: Percent = 100,  // How much of an overpayment comes back.
+  change_fee: Amount = 0,         // For each routine that goes on with a different cast.
+  allows_substitutes: Bool = true,
+}
+
+// The defaults are the terms before any deadline.
+pub data Terms {
+  refund_percent: Percent = 100,
+  change_fee: Amount = 0,
+  allows_substitutes: Bool = true,
+}
+
+// Returns the strictest of each term among the deadlines that have passed. So their order doesn't
+// matter, and a later deadline needn't repeat an earlier one's terms.
+pub fn terms_on(deadlines: [Deadline], submitted: Date) -> Terms {
+  var terms = Terms {}
+  for deadline in deadlines {
+    if submitted <= deadline.after { continue }
+    terms = Terms {
+      refund_percent: min(terms.refund_percent, deadline.refund_percent),
+      change_fee: max(terms.change_fee, deadline.change_fee),
+      allows_substitutes: terms.allows_substitutes and deadline.allows_substitutes,
+    }
+  }
+
+  terms
+}

@@ -25,4 +25,24 @@ Organizer's charges
   Echo        0.00      75.00        0.00  150.00      -75.00
   Tides     225.00       0.00       10.00  225.00       10.00
 
+Families
+  Lee gets back 143.00
+    Ava owes 7.00 for Storm
+    Mia gets back 37.50 for Storm
+    Mia gets back 37.50 for Echo
+    Mia gets back 75.00 for Tides
+  Okafor owes 10.34
+    Bea owes 7.00 for Storm
+    Bea owes 3.34 for Tides
+  Novak owes 10.33
+    Cleo owes 7.00 for Storm
+    Cleo owes 3.33 for Tides
+  Rao gets back 30.50
+    Dev owes 7.00 for Storm
+    Dev gets back 37.50 for Echo
+  Berg owes 7.00
+    Elin owes 7.00 for Storm
+  Silva owes 78.33
+    Zoe owes 78.33 for Tides
+
 The team gets back 67.50.

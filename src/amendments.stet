@@ -4,6 +4,7 @@ import time { Date }
 import ./charges { Charge, charge_for, total_of }
 import ./deadlines
 import ./entry_limits { entry_count }
+import ./families { Balances, Share, by_family, owed_by, shares_of }
 import ./money { Money }
 import ./organizer { Limit, Rules }
 import ./roster { Change }
@@ -17,6 +18,8 @@ pub data Amendment {
   routines: List<Routine>,  // One for each paid entry, in the same order.
   charges: List<Charge>,    // One for each affected routine.
   team_adjustment: Money,   // What the team owes the organizer, or if it's negative, gets back.
+  shares: List<Share>,      // Each dancer's part of each charge.
+  families: Balances,       // Each family's part of the team's adjustment.
 }
 
 Request is Json
@@ -63,6 +66,13 @@ pub fn amend(rules: Rules, team: Team, request: Request) -> Amendment {
     result.team_adjustment == result.charges.sum(charge => charge.adjustment)
   }
 
+  // Each family has its own dancers' shares, and the families add up to the team.
+  claim if succeeds {
+    every family, adjustment in result.families { adjustment == owed_by(result.shares, family) }
+  }
+
+  claim if succeeds { result.families.values().sum() == result.team_adjustment }
+
   rules.validate()
   team.validate(rules.age.on)
 
@@ -73,7 +83,14 @@ pub fn amend(rules: Rules, team: Team, request: Request) -> Amendment {
 
   affected = routines.filter(routine => routine.is_affected())
   charges = affected.map(routine => charge_for(rules, terms, routine))
-  Amendment { routines, charges, team_adjustment: total_of(charges) }
+  shares = shares_of(team, affected, charges)
+  Amendment {
+    routines,
+    charges,
+    team_adjustment: total_of(charges),
+    shares,
+    families: by_family(team, shares),
+  }
 }
 
 fn refuse_substitutes(routines: [Routine]) {

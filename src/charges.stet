@@ -11,7 +11,7 @@ pub data Charge {
   forfeited: Amount,  // The part of an overpayment that the organizer keeps.
   change_fee: Amount,
   adjustment: Money,  // What the team owes, or if it's negative, gets back.
-}
+} where adjustment == fee - paid + forfeited + change_fee
 
 fn fee_for(rules: Rules, routine: Routine) -> Amount {
   :qualifies(category) = routine.after else return 0
@@ -23,10 +23,6 @@ fn fee_for(rules: Rules, routine: Routine) -> Amount {
 }
 
 pub fn charge_for(rules: Rules, terms: Terms, routine: Routine) -> Charge {
-  claim if succeeds {
-    result.adjustment == result.fee + result.forfeited + result.change_fee - routine.entry.paid
-  }
-
   // The team never gets back more than it paid, and a withdrawal never costs it more.
   claim if succeeds { result.adjustment >= -routine.entry.paid }
   claim if succeeds and routine.after is :withdrawn(_) { result.adjustment <= 0 }

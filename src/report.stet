@@ -17,6 +17,7 @@ pub fn render(amendment: Amendment) -> Text {
     section("Amended", amended.flat_map(routine_lines)),
     section("Unchanged", unchanged.map(headline)),
     section("Organizer's charges", charge_lines(amendment.charges)),
+    section("Families", family_lines(amendment)),
     "The team {balance_text(amendment.team_adjustment)}.\n",
   ]
   sections.filter(text => not text.is_empty()).join("\n")
@@ -93,6 +94,19 @@ fn charge_lines(charges: [Charge]) -> List<Text> {
 
   aligned = unicode.format_table(rows, [:left, :right, :right, :right, :right, :right])
   aligned.lines().map(line => "{line}")
+}
+
+fn family_lines(amendment: Amendment) -> List<Text> {
+  shares_by_family = amendment.shares.group_by(share => share.family)
+  var lines = List<Text>()
+  for family, adjustment in amendment.families {
+    lines.push("{family} {balance_text(adjustment)}")
+    for share in shares_by_family.get(family) else continue {
+      lines.push("  {share.dancer} {balance_text(share.adjustment)} for {share.title}")
+    }
+  }
+
+  lines
 }
 
 fn balance_text(adjustment: Money) -> Text {

@@ -19,6 +19,11 @@ Unchanged
   Neon: Teen Small Group, age 12
   Wren: Teen Solo, age 12
 
+No longer eligible
+  Storm, for Top Large Group: it's now in Small Group
+  Storm, for Teen Team Cup: it's now in Junior
+  Neon, for Teen Team Cup: the team has fewer than 2 routines that count
+
 Organizer's charges
   Routine  New fee  Forfeited  Change fee    Paid  Adjustment
   Storm     275.00      12.50       10.00  300.00       -2.50

@@ -15,5 +15,9 @@
   "deadlines": [
     {"after": "2027-01-15", "refund_percent": 50, "change_fee": 10},
     {"after": "2027-02-15", "refund_percent": 0, "allows_substitutes": false}
-  ]
+  ],
+  "awards": {
+    "Top Large Group": {"sizes": ["Large Group"]},
+    "Teen Team Cup": {"divisions": ["Teen"], "min_dancers": 4, "min_routines": 2}
+  }
 }

@@ -1,6 +1,7 @@
 // The library's main call, `amend`.
 import json { Json }
 import time { Date }
+import ./awards { LostAward, lost_awards }
 import ./charges { Charge, charge_for, total_of }
 import ./deadlines
 import ./entry_limits { entry_count }
@@ -16,10 +17,11 @@ pub data Request { submitted: Date, changes: List<Change> }
 
 pub data Amendment {
   routines: List<Routine>,  // One for each paid entry, in the same order.
-  charges: List<Charge>,    // One for each affected routine.
-  team_adjustment: Money,   // What the team owes the organizer, or if it's negative, gets back.
-  shares: List<Share>,      // Each dancer's part of each charge.
-  families: Balances,       // Each family's part of the team's adjustment.
+  lost_awards: List<LostAward>,
+  charges: List<Charge>,   // One for each affected routine.
+  team_adjustment: Money,  // What the team owes the organizer, or if it's negative, gets back.
+  shares: List<Share>,     // Each dancer's part of each charge.
+  families: Balances,      // Each family's part of the team's adjustment.
 }
 
 Request is Json
@@ -86,6 +88,7 @@ pub fn amend(rules: Rules, team: Team, request: Request) -> Amendment {
   shares = shares_of(team, affected, charges)
   Amendment {
     routines,
+    lost_awards: lost_awards(rules, routines),
     charges,
     team_adjustment: total_of(charges),
     shares,

@@ -18,6 +18,14 @@ pub data SizeCategory { dancers: Span, fee: Fee, max_entries_per_dancer: Size? =
 // `max_entries` is how many routines one team may enter in the division.
 pub data Division { ages: Span, max_entries: Size? = none }
 
+// Who is eligible for an overall award. Without `sizes` or `divisions`, any will do.
+pub data Award {
+  sizes: List<Text>? = none,
+  divisions: List<Text>? = none,
+  min_dancers: Size = 1,
+  min_routines: Size = 1,  // How many such routines the team needs, for any of them to be eligible.
+}
+
 // Each map is keyed by the organizer's names, such as "Small group" or "Teen".
 pub data Rules {
   age: AgeRule,
@@ -25,17 +33,24 @@ pub data Rules {
   divisions: Map<Text, Division>,
   max_entries_per_dancer: Size? = none,
   deadlines: List<Deadline> = [],
+  awards: Map<Text, Award> = Map(),
 }
 
 Rules is Json
 
-pub type RulesError = sizes_overlap(Text, Text) | divisions_overlap(Text, Text)
+pub type RulesError =
+  | sizes_overlap(Text, Text)
+  | divisions_overlap(Text, Text)
+  | unknown_size(award: Text, size: Text)
+  | unknown_division(award: Text, division: Text)
 
 RulesError is Shown {
   fn text(self) -> Text {
     match self {
       :sizes_overlap(first, second) => "the sizes {first} and {second} overlap"
       :divisions_overlap(first, second) => "the divisions {first} and {second} overlap"
+      :unknown_size(award, size) => "the award {award} names {size}, which isn't a size"
+      :unknown_division(award, name) => "the award {award} names {name}, which isn't a division"
     }
   }
 }
@@ -58,6 +73,25 @@ pub spec fn Rules.is_unambiguous(self) -> Bool {
 }
 
 pub fn Rules.validate(self) {
+  @refuse_overlaps()
+
+  // With a misspelled name, nothing would be eligible, and so no loss would ever be noticed.
+  for name, award in @awards {
+    if award.sizes is some(sizes) {
+      for size in sizes {
+        if not @sizes.has(size) { fail RulesError.unknown_size(name, size) }
+      }
+    }
+
+    if award.divisions is some(divisions) {
+      for division in divisions {
+        if not @divisions.has(division) { fail RulesError.unknown_division(name, division) }
+      }
+    }
+  }
+}
+
+fn Rules.refuse_overlaps(self) {
   claim succeeds == @is_unambiguous()
 
   for name, size in @sizes {

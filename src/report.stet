@@ -2,6 +2,7 @@
 import printf
 import unicode
 import ./amendments { Amendment }
+import ./awards { LostAward }
 import ./charges { Charge }
 import ./money { Money }
 import ./organizer { Category, Limit, Reason }
@@ -16,6 +17,7 @@ pub fn render(amendment: Amendment) -> Text {
     section("Withdrawn", withdrawn.flat_map(routine_lines)),
     section("Amended", amended.flat_map(routine_lines)),
     section("Unchanged", unchanged.map(headline)),
+    section("No longer eligible", amendment.lost_awards.map(lost_award_line)),
     section("Organizer's charges", charge_lines(amendment.charges)),
     section("Families", family_lines(amendment)),
     "The team {balance_text(amendment.team_adjustment)}.\n",
@@ -72,6 +74,15 @@ fn limit_text(limit: Limit, allowed: Int) -> Text {
     :dancer(name) => "{name} {over}"
     :dancer_in_size(name, size) => "{name} {over} in {size}"
     :division(division) => "the team {over} in {division}"
+  }
+}
+
+fn lost_award_line(lost: LostAward) -> Text {
+  "{lost.title}, for {lost.award}: " + match lost.shortfall {
+    :withdrawn => "it's withdrawn"
+    :wrong_size(name) | :wrong_division(name) => "it's now in {name}"
+    :too_few_dancers(needed) => "it has fewer than {needed} dancers"
+    :too_few_routines(needed) => "the team has fewer than {needed} routines that count"
   }
 }
 

@@ -1,0 +1,60 @@
+// Finds the routines that were eligible for an overall award, and no longer are.
+import ./organizer { Award, Rules, Standing }
+import ./routines { Routine }
+
+// Why a routine isn't eligible.
+pub type Shortfall =
+  | withdrawn
+  | wrong_size(Text)
+  | wrong_division(Text)
+  | too_few_dancers(needed: Size)
+  | too_few_routines(needed: Size)
+
+pub data LostAward { award: Text, title: Text, shortfall: Shortfall }
+
+// Returns what keeps a routine out of an award, leaving aside the team's other routines.
+fn own_shortfall(award: Award, cast: [Text], standing: Standing) -> Shortfall? {
+  :qualifies(category) = standing else return :withdrawn
+  if award.sizes is some(sizes) and not sizes.has(category.size) {
+    return :wrong_size(category.size)
+  }
+
+  if award.divisions is some(divisions) and not divisions.has(category.division) {
+    return :wrong_division(category.division)
+  }
+
+  if cast.size < award.min_dancers { return :too_few_dancers(award.min_dancers) }
+  none
+}
+
+fn counted_before(award: Award, routine: Routine) -> Bool {
+  own_shortfall(award, routine.entry.cast, routine.before) is none
+}
+
+fn counts_now(award: Award, routine: Routine) -> Bool {
+  own_shortfall(award, routine.cast, routine.after) is none
+}
+
+pub fn lost_awards(rules: Rules, routines: [Routine]) -> List<LostAward> {
+  var lost = List<LostAward>()
+  for name, award in rules.awards {
+    if routines.count(routine => counted_before(award, routine)) < award.min_routines { continue }
+
+    has_enough = routines.count(routine => counts_now(award, routine)) >= award.min_routines
+    team_shortfall: Shortfall? = if has_enough {
+      none
+    } else {
+      :too_few_routines(award.min_routines)
+    }
+
+    for routine in routines {
+      if not counted_before(award, routine) { continue }
+      if (own_shortfall(award, routine.cast, routine.after) else team_shortfall)
+          is some(shortfall) {
+        lost.push(LostAward { award: name, title: routine.entry.title, shortfall })
+      }
+    }
+  }
+
+  lost
+}

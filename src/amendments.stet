@@ -10,12 +10,13 @@ import ./money { Money }
 import ./organizer { Limit, Rules }
 import ./roster { Change }
 import ./routines { Routine, reclassify }
-import ./teams { Team }
+import ./teams { Entry, Team }
 
 // Roster changes that are sent to the organizer together.
 pub data Request { submitted: Date, changes: List<Change> }
 
 pub data Amendment {
+  entries: List<Entry>,     // The surviving entries, as they stand once the charges are settled.
   routines: List<Routine>,  // One for each paid entry, in the same order.
   lost_awards: List<LostAward>,
   charges: List<Charge>,   // One for each affected routine.
@@ -40,6 +41,13 @@ pub fn amend(rules: Rules, team: Team, request: Request) -> Amendment {
   // No entry goes missing.
   claim if succeeds {
     result.routines.map(routine => routine.entry) == team.entries
+  }
+
+  // The amended entries are just the routines that qualify.
+  claim if succeeds {
+    survivors = result.routines.filter(routine => routine.after is :qualifies(_))
+    result.entries.map(entry => (entry.title, entry.cast))
+      == survivors.map(routine => (routine.entry.title, routine.cast))
   }
 
   // A routine either fits exactly one size and one division, or is withdrawn for a true reason.
@@ -87,6 +95,7 @@ pub fn amend(rules: Rules, team: Team, request: Request) -> Amendment {
   charges = affected.map(routine => charge_for(rules, terms, routine))
   shares = shares_of(team, affected, charges)
   Amendment {
+    entries: surviving_entries(routines, charges),
     routines,
     lost_awards: lost_awards(rules, routines),
     charges,
@@ -94,6 +103,16 @@ pub fn amend(rules: Rules, team: Team, request: Request) -> Amendment {
     shares,
     families: by_family(team, shares),
   }
+}
+
+// Forfeits and change fees are spent, so only the new fee counts as paid toward a later change.
+fn surviving_entries(routines: [Routine], charges: [Charge]) -> List<Entry> {
+  new_fees = Map.of(charges, charge => (charge.title, charge.fee))
+  survivors = routines.filter(routine => routine.after is :qualifies(_))
+  survivors.map(routine => {
+    title = routine.entry.title
+    Entry { title, cast: routine.cast, paid: new_fees.get(title) else routine.entry.paid }
+  })
 }
 
 fn refuse_substitutes(routines: [Routine]) {

@@ -49,3 +49,14 @@ test "once substitutions close, a dancer can still leave" {
 
   expect amend_early(rules, sample_team(), [leaves("Eve")]).team_adjustment == -30
 }
+
+test "the amended entries can be amended again" {
+  first = amended([leaves("Ann")])
+  expect first.entries == [
+    Entry { title: "Storm", cast: ["Bea", "Cy", "Di", "Eve"], paid: 220 },
+    Entry { title: "Echo", cast: ["Di", "Eve"], paid: 150 },
+  ]
+
+  team = Team { ..sample_team(), entries: first.entries }
+  expect amend_early(sample_rules(), team, [leaves("Bea")]).team_adjustment == -220
+}

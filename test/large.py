@@ -1,0 +1,49 @@
+#!/usr/bin/env python3
+"""Runs the built program, $PROGRAM, on a team far larger than any real one."""
+import json
+import os
+import random
+import subprocess
+import sys
+from collections import Counter
+from decimal import Decimal
+
+ROUTINES = int(sys.argv[1]) if len(sys.argv) > 1 else 5_000
+DANCERS = ROUTINES // 2
+PER_DANCER = 30
+
+random.seed(1)
+names = [f"dancer {number}" for number in range(DANCERS)]
+dancers = {
+    name: {"family": f"family {number // 2}", "born": f"{2008 + number % 10}-06-15"}
+    for number, name in enumerate(names)
+}
+entries = [{"title": "everyone", "cast": names, "paid": 50 * DANCERS}] + [
+    {"title": f"routine {number}", "cast": random.sample(names, 1 + number % 20), "paid": 500}
+    for number in range(ROUTINES)
+]
+changes = [{"type": "leave", "dancer": name} for name in names[::5]]
+
+with open(os.path.join(os.path.dirname(__file__), "../example/rules.json")) as file:
+    rules = json.load(file)
+rules["max_entries_per_dancer"] = PER_DANCER
+rules["divisions"]["Teen"]["max_entries"] = ROUTINES // 2
+
+inputs = {
+    "rules.json": rules,
+    "team.json": {"dancers": dancers, "entries": entries},
+    "changes.json": {"submitted": "2027-01-20", "changes": changes},
+}
+for name, value in inputs.items():
+    with open(name, "w") as file:
+        json.dump(value, file)
+
+output = subprocess.check_output([os.environ["PROGRAM"], *inputs, "--json"])
+amendment = json.loads(output, parse_float=Decimal)
+assert len(amendment["routines"]) == len(entries)
+assert 0 < len(amendment["entries"]) < len(entries)
+assert sum(amendment["families"].values()) == amendment["team_adjustment"]
+
+entered = Counter(name for entry in amendment["entries"] for name in entry["cast"])
+assert max(entered.values()) <= PER_DANCER
+assert not any(change["dancer"] in entered for change in changes)

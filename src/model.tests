@@ -226,16 +226,38 @@ test "nobody gets back more than they paid, or pays for what they don't dance" (
 
     for name in names {
       cents = shares.filter(share => share.dancer == name).sum(share => share.adjustment.units)
-      expect cents >= -cents_paid(entry, name)
+      expect cents >= -part_of(entry.paid, entry.cast, name)
       if not survives or not routine.cast.has(name) { expect cents <= 0 }
     }
   }
 }
 
-fn cents_paid(entry: Entry, name: Text) -> Int {
-  position = entry.cast.find(name) else return 0
-  odd_cents = entry.paid.units % entry.cast.size
-  entry.paid.units / entry.cast.size + if position < odd_cents { 1 } else { 0 }
+// A dancer's cents of an amount that a cast shares equally.
+fn part_of(amount: Money, cast: [Text], name: Text) -> Int {
+  position = cast.find(name) else return 0
+  amount.units / cast.size + if position < amount.units % cast.size { 1 } else { 0 }
+}
+
+test "each dancer's share is within a cent of the fair one" (world: World) {
+  amendment = world.case().amended()
+  for routine in amendment.routines {
+    entry = routine.entry
+    charge = amendment.charges.first_where(it => it.title == entry.title) else continue
+    shares = amendment.shares.filter(share => share.title == entry.title)
+    dues = names.map(
+      name => part_of(charge.fee, routine.cast, name) - part_of(entry.paid, entry.cast, name)
+    )
+    refunds = dues.filter(due => due < 0).sum()
+    for index, name in names {
+      cents = shares.filter(share => share.dancer == name).sum(share => share.adjustment.units)
+      forfeited = cents - dues[index] - part_of(charge.change_fee, routine.cast, name)
+      if dues[index] >= 0 {
+        expect forfeited == 0
+      } else {
+        expect (forfeited * refunds - charge.forfeited.units * dues[index]).abs() < -refunds
+      }
+    }
+  }
 }
 
 test "the amended entries need no more amending" (world: World) {

@@ -23,6 +23,11 @@ fn birthday_in(year: time.Year, born: Date) -> Date {
 pub fn AgeRule.age(self, born: Date) -> Int {
   require born <= @on
 
+  // A dancer turns a year older on their birthday, and on no other day.
+  spec is_birthday_to_come =
+    @on.month < born.month or (@on.month == born.month and @on.day < born.day)
+  claim result.floor_div(ticks_per_year) == @on.year - born.year - Int(is_birthday_to_come)
+
   year = if birthday_in(@on.year, born) <= @on { @on.year } else { @on.year - 1 }
   whole_years = (year - born.year) * ticks_per_year
   if @basis is :whole_years { return whole_years }

@@ -1,7 +1,7 @@
 // The library's main call, `amend`.
 import json { Json }
 import time { Date }
-import ./awards { LostAward, lost_awards }
+import ./awards { LostAward, lists_every_loss, lost_awards }
 import ./charges { Charge, charge_for, total_of }
 import ./deadlines
 import ./entry_limits { entry_count }
@@ -70,6 +70,8 @@ pub fn amend(rules: Rules, team: Team, request: Request) -> Amendment {
       }
     }
   }
+
+  claim if succeeds { lists_every_loss(result.lost_awards, rules, result.routines) }
 
   // The team's adjustment is the sum of the organizer's charges.
   claim if succeeds {

@@ -35,7 +35,26 @@ fn counts_now(award: Award, routine: Routine) -> Bool {
   own_shortfall(award, routine.cast, routine.after) is none
 }
 
+// The routine was eligible for the award as it was paid for, and isn't now.
+spec fn has_lost(award: Award, routine: Routine, routines: [Routine]) -> Bool {
+  had_enough = routines.count(other => counted_before(award, other)) >= award.min_routines
+  has_enough = routines.count(other => counts_now(award, other)) >= award.min_routines
+  counted_before(award, routine) and had_enough and not (counts_now(award, routine) and has_enough)
+}
+
+pub spec fn lists_every_loss(lost: [LostAward], rules: Rules, routines: [Routine]) -> Bool {
+  every name, award in rules.awards {
+    every routine in routines {
+      if has_lost(award, routine, routines) {
+        any loss in lost { loss.award == name and loss.title == routine.entry.title }
+      }
+    }
+  }
+}
+
 pub fn lost_awards(rules: Rules, routines: [Routine]) -> List<LostAward> {
+  claim lists_every_loss(result, rules, routines)
+
   var lost = List<LostAward>()
   for name, award in rules.awards {
     if routines.count(routine => counted_before(award, routine)) < award.min_routines { continue }

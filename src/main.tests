@@ -68,3 +68,23 @@ test "a title can't send control characters to the terminal" with scenarios {
     expect outcome.exit_code == 0 and not outcome.stdout.has(27)
   })
 }
+
+test "the report says why a routine is withdrawn" with scenarios {
+  with_example(() => {
+    expect run_edited("rules", `"max": 5`, `"max": 4`).stdout
+      .contains("Storm: no size category takes 5 dancers\n")
+    expect run_edited("rules", `"max": 11`, `"max": 10`).stdout
+      .contains("Storm: no division takes an average age of 11\n")
+    expect run_edited("rules", `"max_entries": 5`, `"max_entries": 2`).stdout
+      .contains("Wren: the team would be over the limit of 2 entries in Teen\n")
+    expect run_edited("rules", `_dancer": 4`, `_dancer": 2`).stdout
+      .contains("Neon: Bea would be over the limit of 2 entries\n")
+  })
+}
+
+test "a substitute after the deadline is refused" with scenarios {
+  with_example(() => {
+    expect run_edited("changes", "2027-01-20", "2027-02-16")
+      == refusal("Zoe can't join Tides, as the deadline for substitutes has passed")
+  })
+}

@@ -13,3 +13,16 @@
 4. The families' adjustments add up to the team's, to the cent.
 5. Nobody gets back more than they paid, or is charged for a routine that they left or that didn't change.
 6. Every lost eligibility for an overall award is reported, even of a routine that nobody left.
+
+## Other rules
+- A birthday on February 29 falls on March 1 in a common year.
+- Sizes, and divisions, may leave gaps but may not overlap.
+- Names are compared exactly as they're written, so two spellings of a family are two families.
+- Only the net effect of a request counts. Changes that cancel out cost nothing.
+- One bad change refuses the whole request, and so does a substitute after their deadline. A dancer can leave at any time.
+- An entry that didn't qualify as it was paid for, or was over a limit already, is withdrawn too, unless the changes mend it.
+- The refund percentage applies to each routine's overpayment on its own, and the refund is rounded down to the cent.
+- The change fee is charged once for each routine that goes on with a different cast, and never for a withdrawal.
+- The old cast is taken to have paid equally, and the new cast shares the new fee and the change fee equally. Odd cents go to those listed first.
+- So a dancer who leaves can get money back after refunds have ended, from a substitute or from teammates whose shares rose.
+- A withdrawn routine's refund goes to the cast that paid for it, and a substitute owes nothing for it.

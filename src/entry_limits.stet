@@ -122,17 +122,6 @@ fn Admissions.outcomes(self) -> List<Routine> {
 
   claim every limit: Limit { entry_count(result, limit) == @taken.count(limit) }
 
-  prove every limit: Limit {
-    @taken.count(limit)
-      == @candidates.count(it => counts_toward(it.outcome().cast, it.outcome().after, limit))
-  } by {
-    count_same(
-      @candidates,
-      it => it.verdict is :admitted and it.needs(limit),
-      it => counts_toward(it.outcome().cast, it.outcome().after, limit),
-    )
-  }
-
   @candidates.map(candidate => candidate.outcome())
 }
 

@@ -58,7 +58,7 @@ For every result that `amend` returns:
 - No dancer or division is over a limit.
 - Each withdrawal's reason is true: there are no dancers, no size or division fits, or the surviving routines fill a limit.
 - The families' adjustments add up to the team's, which is the sum of the organizer's charges. No charge refunds more than was paid for its routine, and a withdrawal never costs extra.
-- Every routine that loses its eligibility for an award is listed. Whether one routine meets an award's sizes, divisions and number of dancers is only tested.
+- Every routine that loses its eligibility for an award is listed. A routine's category before the changes, and whether it meets an award's sizes, divisions and number of dancers, are only tested.
 
 ## What's only tested
 

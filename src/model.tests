@@ -6,21 +6,28 @@ import ./amendments { Amendment }
 import ./deadlines { Deadline }
 import ./money { Money, Percent }
 import ./organizer { Award, Category, Rules, Standing }
-import ./roster { Change }
+import ./roster { Change, ChangeError }
+import ./routines { Routine }
 import ./samples { amend_early, date, leaves, sample_rules, swaps }
 import ./teams { Dancer, Entry, Team }
 
 // What a dancer does in one routine. A joiner replaces a leaver, if there's one left to replace.
 type Part = stays | absent | leaves | joins
 type Few = Int where 0 <= it <= 4
+type Index = Int where 0 <= it <= 5
 type DaysOld = Int where 3000 <= it <= 6000
 
 data Sketch { parts: [Part; 6], paid_cents: u16 }
 type Sketches = List<Sketch> where it.size <= 6
 
+// A further change, which sees the ones before it. Without a routine, it's to all of the dancer's.
+data Step { dancer: Index, substitute: Index?, routine: Index? }
+type Steps = List<Step> where it.size <= 8
+
 data World {
   days_old: [DaysOld; 6],
   sketches: Sketches,
+  steps: Steps,
   rounding: Rounding,
   basis: Basis,
   per_dancer: Few?,
@@ -64,6 +71,7 @@ fn World.case(self) -> Case {
   }
 
   for index, sketch in @sketches { case.add_routine("routine {index}", sketch) }
+  for step in @steps { _ = case.add_step(step) }
   case
 }
 
@@ -89,6 +97,43 @@ fn Case.add_routine(edit self, title: Text, sketch: Sketch) {
   if paid_cast.is_empty() { return }
   @team.entries.push(Entry { title, cast: paid_cast, paid: Money.units(sketch.paid_cents) })
   @casts.push(cast)
+}
+
+fn Step.title(self) -> Text? { @routine.map(index => "routine {index}") }
+
+fn Step.change(self) -> Change {
+  substitute = @substitute else return leaves(names[@dancer], @title())
+  swaps(names[@dancer], names[substitute], @title())
+}
+
+// Adds the change and returns true, unless it changes nothing or would list a dancer twice.
+fn Case.add_step(edit self, step: Step) -> Bool {
+  dancer = names[step.dancer]
+  var casts = List<List<Text>>()
+  for index, entry in @team.entries {
+    applies = step.title() is none or step.title() == entry.title
+    var cast = List<Text>()
+    for name in @casts[index] {
+      if name != dancer or not applies {
+        cast.push(name)
+      } else if step.substitute is some(substitute) {
+        cast.push(names[substitute])
+      }
+    }
+
+    if Set.of(cast).size < cast.size { return false }
+    casts.push(cast)
+  }
+
+  if casts == @casts { return false }
+  @casts = casts
+  @changes.push(step.change())
+  true
+}
+
+// Whether the routine goes on with the dancers who paid for it, in any order.
+fn is_unchanged(routine: Routine) -> Bool {
+  routine.after is :qualifies(_) and routine.cast.sorted() == routine.entry.cast.sorted()
 }
 
 fn Case.amended(self) -> Amendment { amend_early(@rules, @team, @changes) }
@@ -157,6 +202,35 @@ fn World.eligible(self, entered: [Entered]) -> List<Text> {
   if counted.size >= @award_routines { counted.map(it => it.title) } else { [] }
 }
 
+test "a change is refused just if it does nothing or lists a dancer twice" (
+  world: World,
+  step: Step,
+) {
+  var case = world.case()
+  if case.add_step(step) {
+    expect case.amended().routines.map(routine => routine.cast) == case.casts
+  } else {
+    case.changes.push(step.change())
+    refused_number = {
+      _ = case.amended()
+      0
+    } catch ChangeError(error) {
+      error.number
+    }
+
+    expect refused_number == case.changes.size
+  }
+}
+
+test "a dancer who drops out is in no entry, and owes nothing" (world: World, dancer: Index) {
+  var case = world.case()
+  if not case.add_step(Step { dancer, substitute: none, routine: none }) { return }
+
+  amendment = case.amended()
+  expect amendment.entries.all(entry => not entry.cast.has(names[dancer]))
+  expect amendment.shares.all(share => share.dancer != names[dancer] or share.adjustment < 0)
+}
+
 test "every routine that can compete does, in the right category" (world: World) {
   case = world.case()
   amendment = case.amended()
@@ -202,7 +276,7 @@ test "the team's adjustment follows the price list" (world: World) {
   var cents = 0
   for routine in amendment.routines {
     survives = routine.after is :qualifies(_)
-    if survives and routine.cast == routine.entry.cast { continue }
+    if is_unchanged(routine) { continue }
     fee = if survives { [0, 100, 150, 0, 220, 200, 240][routine.cast.size] * 100 } else { 0 }
     due = fee - routine.entry.paid.units
     cents += if due < 0 { due * world.refund_percent / 100 } else { due }
@@ -219,7 +293,7 @@ test "nobody gets back more than they paid, or pays for what they don't dance" (
     entry = routine.entry
     survives = routine.after is :qualifies(_)
     shares = amendment.shares.filter(share => share.title == entry.title)
-    if survives and routine.cast == entry.cast { expect shares == [] }
+    if is_unchanged(routine) { expect shares == [] }
     for share in shares {
       expect share.family == case.team.dancers[share.dancer].family
     }

@@ -1,19 +1,18 @@
 // Runs `amend` on small generated competitions, and checks it against plain restatements of the
 // rules, which call none of the library's own helpers.
 import time { Date }
-import ./ages { AgeRule, Basis, Rounding }
-import ./amendments { Amendment }
+import ./amendments { Amendment, LateSubstitute }
 import ./deadlines { Deadline }
-import ./money { Money, Percent }
-import ./organizer { Award, Category, Rules, Standing }
+import ./money { Money }
+import ./organizer { Award, Category, Rules, Span }
+import ./generated_rules { Organizer }
 import ./roster { Change, ChangeError }
 import ./routines { Routine }
-import ./samples { amend_early, date, leaves, sample_rules, swaps }
+import ./samples { amend_early, date, early, leaves, swaps }
 import ./teams { Dancer, Entry, Team }
 
 // What a dancer does in one routine. A joiner replaces a leaver, if there's one left to replace.
 type Part = stays | absent | leaves | joins
-type Few = Int where 0 <= it <= 4
 type Index = Int where 0 <= it <= 5
 type DaysOld = Int where 3000 <= it <= 6000
 
@@ -24,47 +23,22 @@ type Sketches = List<Sketch> where it.size <= 6
 data Step { dancer: Index, substitute: Index?, routine: Index? }
 type Steps = List<Step> where it.size <= 8
 
-data World {
-  days_old: [DaysOld; 6],
-  sketches: Sketches,
-  steps: Steps,
-  rounding: Rounding,
-  basis: Basis,
-  per_dancer: Few?,
-  solos: Few?,
-  per_division: Few?,
-  refund_percent: Percent,
-  change_cents: u8,
-  award_dancers: Few,
-  award_routines: Few,
-}
+data World { organizer: Organizer, days_old: [DaysOld; 6], sketches: Sketches, steps: Steps }
 
 // `casts` are the ones that the changes should leave.
 data Case { rules: Rules, team: Team, changes: List<Change> = [], casts: List<List<Text>> = [] }
 
 const names: List<Text> = ["a", "b", "c", "d", "e", "f"]
 
-fn World.rules(self) -> Rules {
-  var rules = sample_rules()
-  rules.age = AgeRule { ..rules.age, rounding: @rounding, basis: @basis }
-  rules.max_entries_per_dancer = @per_dancer
-  rules.sizes["Solo"].max_entries_per_dancer = @solos
-  for name in rules.divisions.keys() { rules.divisions[name].max_entries = @per_division }
-  change_fee = Money.units(@change_cents)
-  rules.deadlines = [
-    Deadline { after: date("2026-12-01"), refund_percent: @refund_percent, change_fee },
-  ]
-  rules.awards["Cup"] = Award {
-    divisions: ["Junior", "Teen"],
-    min_dancers: @award_dancers,
-    min_routines: @award_routines,
-  }
-
-  rules
+// Returns a case that `amend` has to accept.
+fn World.case(self) -> Case {
+  var case = @possibly_late_case()
+  if case.has_late_substitute() { case.allow_substitutes() }
+  case
 }
 
-fn World.case(self) -> Case {
-  var case = Case { rules: @rules(), team: Team { dancers: Map(), entries: [] } }
+fn World.possibly_late_case(self) -> Case {
+  var case = Case { rules: @organizer.rules(), team: Team { dancers: Map(), entries: [] } }
   for index, name in names {
     born = Date.from_day_number(case.rules.age.on.day_number() - @days_old[index])
     case.team.dancers[name] = Dancer { family: "family {index % 4}", born }
@@ -73,6 +47,10 @@ fn World.case(self) -> Case {
   for index, sketch in @sketches { case.add_routine("routine {index}", sketch) }
   for step in @steps { _ = case.add_step(step) }
   case
+}
+
+fn Case.allow_substitutes(edit self) {
+  for edit deadline in @rules.deadlines { deadline.allows_substitutes = true }
 }
 
 fn Case.add_routine(edit self, title: Text, sketch: Sketch) {
@@ -138,24 +116,48 @@ fn is_unchanged(routine: Routine) -> Bool {
 
 fn Case.amended(self) -> Amendment { amend_early(@rules, @team, @changes) }
 
-// An age on 2027-01-01, in 365ths of a year. There's no leap day within a year of that date.
-fn plain_age(born: Date, basis: Basis) -> Int {
-  if born.month == 1 and born.day == 1 { return (2027 - born.year) * 365 }
-  birthday = Date.of(2026, born.month, born.day) else date("2026-03-01")
-  (2026 - born.year) * 365 + if basis is :exact { 366 - birthday.day_of_year() } else { 0 }
+fn Case.passed_deadlines(self) -> List<Deadline> {
+  @rules.deadlines.filter(deadline => time.days_between(deadline.after, early) >= 1)
+}
+
+fn Case.has_late_substitute(self) -> Bool {
+  if @passed_deadlines().all(deadline => deadline.allows_substitutes) { return false }
+  for index, entry in @team.entries {
+    if @casts[index].any(name => not entry.cast.has(name)) { return true }
+  }
+
+  false
+}
+
+// Both lengths of a year divide this.
+const year_parts = 365 * 366
+
+// Counts through a dancer's birthdays, to find the two that the organizer's date lies between.
+fn Case.plain_age(self, name: Text) -> Int {
+  born = @team.dancers[name].born
+  var years = 0, last = born
+  loop {
+    year = last.year + 1
+    next = Date.of(year, born.month, born.day) else date("{year}-03-01")
+    if next > @rules.age.on {
+      days = if @rules.age.basis is :exact { time.days_between(last, @rules.age.on) } else { 0 }
+      return years * year_parts + days * year_parts / time.days_between(last, next)
+    }
+
+    years += 1
+    last = next
+  }
+}
+
+// No generated count or age is as high as 99.
+fn is_within(number: Int, span: Span) -> Bool {
+  not (number < span.min or number > (span.max else 99))
 }
 
 fn Case.plain_category(self, cast: [Text]) -> Category? {
-  size = match cast.size {
-    0 | 3 => return none
-    1 => "Solo"
-    2 => "Duet"
-    4 => "Small"
-    else => "Large"
-  }
+  if cast.is_empty() { return none }
 
-  total = cast.sum(name => plain_age(@team.dancers[name].born, @rules.age.basis))
-  mean = F64(total) / F64(365 * cast.size)
+  mean = F64(cast.sum(name => @plain_age(name))) / F64(year_parts * cast.size)
   rounded = match @rules.age.rounding {
     :down => mean.floor()
     :half_up => mean.round()
@@ -163,14 +165,17 @@ fn Case.plain_category(self, cast: [Text]) -> Category? {
   }
 
   age = rounded.to_int() else panic("an age is finite")
-  division = match age {
-    9..=11 => "Junior"
-    12..=14 => "Teen"
-    15..=19 => "Senior"
-    else => return none
-  }
+  size = try @rules.sizes.entry_list().first_where(it => is_within(cast.size, it.value.dancers))
+  division = try @rules.divisions.entry_list().first_where(it => is_within(age, it.value.ages))
+  Category { size: size.key, division: division.key, age }
+}
 
-  Category { size, division, age }
+fn Case.plain_fee(self, cast: [Text]) -> Int {
+  category = @plain_category(cast) else panic("a survivor has a category")
+  match @rules.sizes[category.size].fee {
+    :per_routine(amount) => amount.units
+    :per_dancer(amount) => cast.sum(_ => amount.units)
+  }
 }
 
 data Entered { title: Text, cast: List<Text>, category: Category }
@@ -185,21 +190,37 @@ fn Case.entered(self, entries: [Entry]) -> List<Entered> {
   })
 }
 
-fn is_over(count: Int, limit: Few?) -> Bool { limit is some(allowed) and count > allowed }
+fn is_over(count: Int, limit: Size?) -> Bool { limit is some(allowed) and count > allowed }
 
-fn World.breaks_a_limit(self, entered: [Entered]) -> Bool {
+fn Case.breaks_a_limit(self, entered: [Entered]) -> Bool {
   names.any(name => {
     own = entered.filter(it => it.cast.has(name))
-    is_over(own.size, @per_dancer) or is_over(own.count(it => it.cast.size == 1), @solos)
+    is_over(own.size, @rules.max_entries_per_dancer) or @rules.sizes.any((size, terms) => {
+      is_over(own.count(it => it.category.size == size), terms.max_entries_per_dancer)
+    })
   })
-    or entered
-      .group_by(it => it.category.division)
-      .any((_, group) => is_over(group.size, @per_division))
+    or @rules.divisions.any((division, terms) => {
+      is_over(entered.count(it => it.category.division == division), terms.max_entries)
+    })
 }
 
-fn World.eligible(self, entered: [Entered]) -> List<Text> {
-  counted = entered.filter(it => it.category.age <= 14 and it.cast.size >= @award_dancers)
-  if counted.size >= @award_routines { counted.map(it => it.title) } else { [] }
+fn eligible(award: Award, entered: [Entered]) -> List<Text> {
+  counted = entered.filter(it => {
+    (award.sizes?.has(it.category.size) else true)
+      and (award.divisions?.has(it.category.division) else true)
+      and it.cast.size >= award.min_dancers
+  })
+
+  if counted.size >= award.min_routines { counted.map(it => it.title) } else { [] }
+}
+
+test "a substitute is refused just if their deadline has passed" (world: World) {
+  case = world.possibly_late_case()
+  if case.has_late_substitute() {
+    expect case.amended() fails LateSubstitute { .. }
+  } else {
+    expect case.amended() succeeds
+  }
 }
 
 test "a change is refused just if it does nothing or lists a dancer twice" (
@@ -207,6 +228,7 @@ test "a change is refused just if it does nothing or lists a dancer twice" (
   step: Step,
 ) {
   var case = world.case()
+  case.allow_substitutes()
   if case.add_step(step) {
     expect case.amended().routines.map(routine => routine.cast) == case.casts
   } else {
@@ -236,28 +258,29 @@ test "every routine that can compete does, in the right category" (world: World)
   amendment = case.amended()
   survivors = case.entered(amendment.entries)
   expect amendment.routines.map(routine => routine.cast) == case.casts
-  expect not world.breaks_a_limit(survivors)
+  expect not case.breaks_a_limit(survivors)
 
   for routine in amendment.routines {
     expected = case.plain_category(routine.cast)
     if routine.after is :qualifies(category) {
       expect expected == category
     } else if expected is some(category) {
-      expect world.breaks_a_limit(survivors + [Entered { title: "", cast: routine.cast, category }])
+      expect case.breaks_a_limit(survivors + [Entered { title: "", cast: routine.cast, category }])
     }
   }
 }
 
 test "a routine that asks for no new place is never pushed out" (world: World) {
   case = world.case()
-  if world.breaks_a_limit(case.as_paid()) { return }
+  if case.breaks_a_limit(case.as_paid()) { return }
 
   for routine in case.amended().routines {
     before = case.plain_category(routine.entry.cast) else continue
     after = case.plain_category(routine.cast) else continue
-    is_new_solo = after.size == "Solo" and before.size != "Solo"
+    is_limited = case.rules.sizes[after.size].max_entries_per_dancer is not none
+    has_new_size = is_limited and after.size != before.size
     has_joiners = routine.cast.any(name => not routine.entry.cast.has(name))
-    if after.division == before.division and not is_new_solo and not has_joiners {
+    if after.division == before.division and not has_new_size and not has_joiners {
       expect routine.after is :qualifies(_)
     }
   }
@@ -266,24 +289,35 @@ test "a routine that asks for no new place is never pushed out" (world: World) {
 test "just the awards that were lost are reported" (world: World) {
   case = world.case()
   amendment = case.amended()
-  kept = world.eligible(case.entered(amendment.entries))
-  expect amendment.lost_awards.map(lost => lost.title)
-    == world.eligible(case.as_paid()).filter(title => not kept.has(title))
-}
-
-test "the team's adjustment follows the price list" (world: World) {
-  amendment = world.case().amended()
-  var cents = 0
-  for routine in amendment.routines {
-    survives = routine.after is :qualifies(_)
-    if is_unchanged(routine) { continue }
-    fee = if survives { [0, 100, 150, 0, 220, 200, 240][routine.cast.size] * 100 } else { 0 }
-    due = fee - routine.entry.paid.units
-    cents += if due < 0 { due * world.refund_percent / 100 } else { due }
-    if survives { cents += world.change_cents }
+  var expected = List<(Text, Text)>()
+  for name, award in case.rules.awards {
+    kept = eligible(award, case.entered(amendment.entries))
+    for title in eligible(award, case.as_paid()) {
+      if not kept.has(title) { expected.push((name, title)) }
+    }
   }
 
-  expect amendment.team_adjustment.units == cents
+  expect amendment.lost_awards.map(lost => (lost.award, lost.title)) == expected
+}
+
+test "the charges follow the price list and the deadlines" (world: World) {
+  case = world.case()
+  amendment = case.amended()
+  refund_percent = case.passed_deadlines().map(it => it.refund_percent).min() else 100
+  change_cents = case.passed_deadlines().map(it => it.change_fee.units).max() else 0
+  var expected = List<(Text, Int)>()
+  for routine in amendment.routines {
+    if is_unchanged(routine) { continue }
+    survives = routine.after is :qualifies(_)
+    fee = if survives { case.plain_fee(routine.cast) } else { 0 }
+    due = fee - routine.entry.paid.units
+    var cents = if due < 0 { due * refund_percent / 100 } else { due }
+    if survives { cents += change_cents }
+    expected.push((routine.entry.title, cents))
+  }
+
+  expect amendment.charges.map(charge => (charge.title, charge.adjustment.units)) == expected
+  expect amendment.team_adjustment.units == expected.sum(((_, cents)) => cents)
 }
 
 test "nobody gets back more than they paid, or pays for what they don't dance" (world: World) {

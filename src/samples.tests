@@ -54,6 +54,8 @@ pub fn swaps(dancer: Str, substitute: Str, routine: Text? = none) -> Change {
   :swap(Swap { dancer, substitute, routine })
 }
 
+pub const early = Date { year: 2027, month: 1, day: 1 }
+
 pub fn amend_early(rules: Rules, team: Team, changes: List<Change>) -> Amendment {
-  amendments.amend(rules, team, Request { submitted: date("2027-01-01"), changes })
+  amendments.amend(rules, team, Request { submitted: early, changes })
 }

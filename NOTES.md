@@ -2,7 +2,7 @@
 
 ## Open questions for the owner
 - **What is an exact age?** Here it's whole years plus the part of a year since the last birthday, on the organizer's date, and only the average is rounded. Many organizers average whole years, so their rules can say that instead.
-- **Which routine gives way at a limit?** Here it's one that newly asks for a place, and among those the one that the coach listed last. It's withdrawn, with the reason, and the coach can reorder the entries and run again.
+- **Which routine gives way at a limit?** Here it's one that newly asks for a place, and among those the one that the coach listed last. It's withdrawn, with the reason, and the coach can reorder the entries and run again. Routines may wait in a ring, each for a place that the next has paid for, so that one of them has to lose a place that it paid for. Those are taken in the coach's order, after all the others.
 - **Who bears what the organizer doesn't refund?** Here it's the dancers who would have had that money back, and not the whole team.
 - **Does a discount survive a change?** Here it doesn't. A routine whose cast changes is priced again by the fees supplied, less what was paid. A team on a special rate should supply that rate.
 
@@ -21,6 +21,7 @@
 - Only the net effect of a request counts. Changes that cancel out cost nothing.
 - One bad change refuses the whole request, and so does a substitute after their deadline. A dancer can leave at any time.
 - An entry that didn't qualify as it was paid for, or was over a limit already, is withdrawn too, unless the changes mend it.
+- If several of a withdrawn routine's limits are full, its reason names just one of them.
 - The refund percentage applies to each routine's overpayment on its own, and the refund is rounded down to the cent.
 - The change fee is charged once for each routine that goes on with a different cast, and never for a withdrawal.
 - The old cast is taken to have paid equally, and the new cast shares the new fee and the change fee equally. Odd cents go to those listed first.

@@ -6,6 +6,7 @@ import ./teams { Entry }
 // is withdrawn over.
 fn limits_hit(rules: Rules, casts: [Str], changes: List<Change>) -> List<Limit?> {
   var team = sample_team()
+  team.dancers["Gus"] = team.dancers["Fay"]
   team.entries.clear()
   for index, names in casts {
     cast = names.words().map(name => "{name}")
@@ -51,6 +52,24 @@ test "a withdrawn routine frees its other places" {
   changes: List<Change> = [leaves("Ann"), swaps("Fay", "Bea")]
   expect limits_hit(limited(per_dancer: 1, teens: 1), ["Ann Di", "Fay Eve", "Bea"], changes)
     == [none, :dancer("Bea"), none]
+}
+
+test "a place that's held for a routine that can't go on doesn't upset the coach's order" {
+  // A and B both want Cy. A also wants Fay, who is free because C can't have Eve.
+  changes: List<Change> = [
+    swaps("Ann", "Fay"),
+    swaps("Bea", "Cy"),
+    swaps("Di", "Cy"),
+    swaps("Gus", "Eve"),
+  ]
+  expect limits_hit(limited(per_dancer: 1), ["Ann Bea", "Di", "Fay Gus", "Eve"], changes)
+    == [none, :dancer("Cy"), :dancer("Fay"), none]
+}
+
+test "of routines that want each other's places, the one listed first goes on" {
+  changes: List<Change> = [swaps("Bea", "Cy"), swaps("Di", "Fay"), swaps("Gus", "Ann")]
+  expect limits_hit(limited(per_dancer: 1), ["Ann Bea", "Cy Di", "Fay Gus"], changes)
+    == [none, :dancer("Cy"), :dancer("Ann")]
 }
 
 test "entries that were over a limit already are reported, unless the changes mend that" {

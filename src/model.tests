@@ -1,5 +1,6 @@
 // Runs `amend` on small generated competitions, and checks it against plain restatements of the
 // rules, which call none of the library's own helpers.
+import random
 import time { Date }
 import ./amendments { Amendment, LateSubstitute }
 import ./deadlines { Deadline }
@@ -8,7 +9,7 @@ import ./organizer { Award, Category, Rules, Span }
 import ./generated_rules { Organizer }
 import ./roster { Change, ChangeError }
 import ./routines { Routine }
-import ./samples { amend_early, date, early, leaves, swaps }
+import ./samples { amend_early, born_aged, date, early, leaves, sample_rules, swaps }
 import ./teams { Dancer, Entry, Team }
 
 // What a dancer does in one routine. A joiner replaces a leaver, if there's one left to replace.
@@ -193,7 +194,7 @@ fn Case.entered(self, entries: [Entry]) -> List<Entered> {
 fn is_over(count: Int, limit: Size?) -> Bool { limit is some(allowed) and count > allowed }
 
 fn Case.breaks_a_limit(self, entered: [Entered]) -> Bool {
-  names.any(name => {
+  @team.dancers.any((name, _) => {
     own = entered.filter(it => it.cast.has(name))
     is_over(own.size, @rules.max_entries_per_dancer) or @rules.sizes.any((size, terms) => {
       is_over(own.count(it => it.category.size == size), terms.max_entries_per_dancer)
@@ -284,6 +285,139 @@ test "a routine that asks for no new place is never pushed out" (world: World) {
       expect routine.after is :qualifies(_)
     }
   }
+}
+
+// The limited places that a cast would take, by name, with how many of each there are.
+fn Case.places(self, cast: [Text]) -> Map<Text, Size> {
+  var places = Map<Text, Size>()
+  category = @plain_category(cast) else return places
+  if @rules.divisions[category.division].max_entries is some(allowed) {
+    places[category.division] = allowed
+  }
+
+  for name in cast {
+    if @rules.max_entries_per_dancer is some(allowed) { places[name] = allowed }
+    if @rules.sizes[category.size].max_entries_per_dancer is some(allowed) {
+      places["{name} in {category.size}"] = allowed
+    }
+  }
+
+  places
+}
+
+// Solos and duets that were paid for within tight limits, and then recast, so that several want the
+// same places. A World seldom has that.
+fn crowded_case(seed: u32) -> Case {
+  var rng = random.new(seed)
+  var case = Case { rules: sample_rules(), team: Team { dancers: Map(), entries: [] } }
+  case.rules.max_entries_per_dancer = 1 + rng.below(2)
+  case.rules.sizes["Solo"].max_entries_per_dancer = 1
+  for _, edit division in case.rules.divisions { division.max_entries = 2 + rng.below(6) }
+  for number in 0..14 {
+    case.team.dancers["dancer {number}"] = Dancer { family: "", born: born_aged(10 + number % 6) }
+  }
+
+  dancers = case.team.dancers.keys()
+  for number in 0..12 {
+    entry = Entry {
+      title: "routine {number}",
+      cast: rng.sample(dancers, 1 + rng.below(2)),
+      paid: 0,
+    }
+
+    if case.breaks_a_limit(case.entered(case.team.entries + [entry])) { continue }
+
+    var cast = copy entry.cast
+    for position, dancer in entry.cast {
+      substitute = dancers[rng.below(dancers.size)]
+      if cast.has(substitute) or rng.chance(0.4) { continue }
+      cast[position] = substitute
+      case.changes.push(swaps(dancer, substitute, entry.title))
+    }
+
+    case.casts.push(cast)
+    case.team.entries.push(entry)
+  }
+
+  case
+}
+
+// A place that a routine newly asks for. Its rivals are the routines with a better right to one:
+// those that have paid for it, and those that ask for it too and are listed earlier.
+data Ask { allowed: Size, paid_rivals: List<Int>, earlier_rivals: List<Int> }
+
+fn Case.asks(self, index: Int) -> List<Ask> {
+  var asks = List<Ask>()
+  for place, allowed in @places(@casts[index]) {
+    if @places(@team.entries[index].cast).has(place) { continue }
+
+    var ask = Ask { allowed, paid_rivals: [], earlier_rivals: [] }
+    for other, entry in @team.entries {
+      if not @places(@casts[other]).has(place) { continue }
+      if @places(entry.cast).has(place) {
+        ask.paid_rivals.push(other)
+      } else if other < index {
+        ask.earlier_rivals.push(other)
+      }
+    }
+
+    asks.push(ask)
+  }
+
+  asks
+}
+
+fn Ask.rivals(self) -> List<Int> { @paid_rivals + @earlier_rivals }
+
+test "a place goes to those who paid for it, and then in the coach's order" (
+  world: World,
+  seed: u32,
+) {
+  case = each(world.case(), crowded_case(seed))
+  if case.breaks_a_limit(case.as_paid()) { return }
+
+  // A routine is settled once its rivals are. Those that wait for each other in a ring never are.
+  var survives = Map<Int, Bool>()
+  all_asks = List.filled_by(case.casts.size, index => case.asks(index))
+  for _ in case.casts {
+    for index, cast in case.casts {
+      asks = all_asks[index]
+      if asks.all(ask => ask.rivals().all(rival => survives.has(rival))) {
+        fits = asks.all(ask => ask.rivals().count(rival => survives[rival]) < ask.allowed)
+        survives[index] = fits and case.plain_category(cast) is not none
+      }
+    }
+  }
+
+  routines = case.amended().routines
+  for index, expected in survives { expect (routines[index].after is :qualifies(_)) == expected }
+}
+
+test "even in a ring, a routine only gives way for asking for a new place" (
+  world: World,
+  seed: u32,
+) {
+  case = each(world.case(), crowded_case(seed))
+  if case.breaks_a_limit(case.as_paid()) { return }
+
+  routines = case.amended().routines
+  for index, routine in routines {
+    if routine.after is not :withdrawn(:over_limit(_, _)) { continue }
+    expect case.asks(index).any(ask => {
+      earlier_survivors = ask.earlier_rivals.count(rival => routines[rival].after is :qualifies(_))
+      ask.paid_rivals.size + earlier_survivors >= ask.allowed
+    })
+  }
+}
+
+test "of entries that were over a limit already, those listed first are kept" (world: World) {
+  case = world.case()
+  var kept = List<Entered>()
+  for entered in case.as_paid() {
+    if not case.breaks_a_limit(kept + [entered]) { kept.push(entered) }
+  }
+
+  expect case.entered(amend_early(case.rules, case.team, []).entries) == kept
 }
 
 test "just the awards that were lost are reported" (world: World) {

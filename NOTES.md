@@ -18,7 +18,7 @@
 - A birthday on February 29 falls on March 1 in a common year.
 - Sizes, and divisions, may leave gaps but may not overlap.
 - Names are compared exactly as they're written, so two spellings of a family are two families.
-- Only the net effect of a request counts. Changes that cancel out cost nothing.
+- Only the net effect of a request counts. Changes that cancel out cost nothing, and leave the entry as it was, even in the order of its cast.
 - One bad change refuses the whole request, and so does a substitute after their deadline. A dancer can leave at any time.
 - An entry that didn't qualify as it was paid for, or was over a limit already, is withdrawn too, unless the changes mend it.
 - If several of a withdrawn routine's limits are full, its reason names just one of them.

@@ -46,8 +46,14 @@ pub fn amend(rules: Rules, team: Team, request: Request) -> Amendment {
   // The amended entries are just the routines that qualify.
   claim if succeeds {
     survivors = result.routines.filter(routine => routine.after is :qualifies(_))
-    result.entries.map(entry => (entry.title, entry.cast))
-      == survivors.map(routine => (routine.entry.title, routine.cast))
+    result.entries.size == survivors.size and every index, routine in survivors {
+      entry = result.entries[index]
+      if routine.is_unchanged() {
+        entry == routine.entry
+      } else {
+        entry.title == routine.entry.title and entry.cast == routine.cast
+      }
+    }
   }
 
   // A routine either fits exactly one size and one division, or is withdrawn for a true reason.
@@ -112,8 +118,9 @@ fn surviving_entries(routines: [Routine], charges: [Charge]) -> List<Entry> {
   new_fees = Map.of(charges, charge => (charge.title, charge.fee))
   survivors = routines.filter(routine => routine.after is :qualifies(_))
   survivors.map(routine => {
-    title = routine.entry.title
-    Entry { title, cast: routine.cast, paid: new_fees.get(title) else routine.entry.paid }
+    // Even the order of an unaffected cast is kept, since it says who paid the odd cents.
+    if not routine.is_affected() { return routine.entry }
+    Entry { title: routine.entry.title, cast: routine.cast, paid: new_fees[routine.entry.title] }
   })
 }
 

@@ -60,3 +60,18 @@ test "the amended entries can be amended again" {
   team = Team { ..sample_team(), entries: first.entries }
   expect amend_early(sample_rules(), team, [leaves("Bea")]).team_adjustment == -220
 }
+
+test "changes that cancel out don't move an odd cent to another dancer" {
+  var team = sample_team()
+  team.entries[1].paid = 150.01
+  trade_places: List<Change> = [
+    swaps("Di", "Fay", "Echo"),
+    swaps("Eve", "Di", "Echo"),
+    swaps("Fay", "Eve", "Echo"),
+  ]
+  team.entries = amend_early(sample_rules(), team, trade_places).entries
+
+  refunds =
+    amend_early(sample_rules(), team, [leaves("Di", "Echo"), leaves("Eve", "Echo")]).families
+  expect refunds["Das"] == -75.01 and refunds["Abe"] == -75
+}

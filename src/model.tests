@@ -508,3 +508,35 @@ test "the amended entries need no more amending" (world: World) {
   again = amend_early(case.rules, Team { ..case.team, entries }, [])
   expect again.entries == entries and again.charges == [] and again.lost_awards == []
 }
+
+type Requests = List<Steps> where it.size <= 3
+
+test "over several requests, nobody gets back more than they paid" (world: World, later: Requests) {
+  var case = world.case(), cents_paid = Map<(Text, Text), Int>()
+  case.allow_substitutes()
+  for entry in case.team.entries {
+    for name in entry.cast {
+      cents_paid[(entry.title, name)] = part_of(entry.paid, entry.cast, name)
+    }
+  }
+
+  for next_steps in later + [[]] {
+    amendment = case.amended()
+    for share in amendment.shares {
+      cents_paid.get_or_insert((share.title, share.dancer), 0) += share.adjustment.units
+    }
+
+    // Everyone has paid at least what the next request will take them to have paid.
+    expect cents_paid.all((_, cents) => cents >= 0)
+    for entry in amendment.entries {
+      for name in entry.cast {
+        expect (cents_paid.get((entry.title, name)) else 0) >= part_of(entry.paid, entry.cast, name)
+      }
+    }
+
+    case.team.entries = amendment.entries
+    case.casts = amendment.entries.map(entry => entry.cast)
+    case.changes = []
+    for step in next_steps { _ = case.add_step(step) }
+  }
+}

@@ -37,8 +37,17 @@ pub fn Routine.leavers(self) -> List<Text> { names_not_in(@entry.cast, @cast) }
 // Returns the dancers who are in this routine and didn't pay for it.
 pub fn Routine.joiners(self) -> List<Text> { names_not_in(@cast, @entry.cast) }
 
+// The routine goes on with just the dancers who paid for it.
+pub spec fn Routine.is_unchanged(self) -> Bool {
+  @after is :qualifies(_)
+    and (every name in @cast { @entry.cast.has(name) })
+    and (every name in @entry.cast { @cast.has(name) })
+}
+
 // Whether the organizer has to hear about this routine. Changes that cancel out don't count.
 pub fn Routine.is_affected(self) -> Bool {
+  claim result == not @is_unchanged()
+
   @after is :withdrawn(_) or Set.of(@cast) != Set.of(@entry.cast)
 }
 

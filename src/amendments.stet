@@ -8,7 +8,7 @@ import ./entry_limits { entry_count }
 import ./families { Balances, Share, by_family, owed_by, shares_of }
 import ./money { Money }
 import ./organizer { Limit, Rules }
-import ./roster { Change }
+import ./roster { Change, cast_after }
 import ./routines { Routine, reclassify }
 import ./teams { Entry, Team }
 
@@ -41,6 +41,13 @@ pub fn amend(rules: Rules, team: Team, request: Request) -> Amendment {
   // No entry goes missing.
   claim if succeeds {
     result.routines.map(routine => routine.entry) == team.entries
+  }
+
+  // Each cast is the one that the changes leave, and has no stranger and nobody twice.
+  claim if succeeds {
+    every routine in result.routines {
+      routine.cast == cast_after(routine.entry, request.changes) and team.can_field(routine.cast)
+    }
   }
 
   // The amended entries are just the routines that qualify.

@@ -1,6 +1,6 @@
 // Roster changes, and the casts that they leave.
 import json { Json }
-import ./teams { Team }
+import ./teams { Entry, Team }
 
 // Without a `routine`, a change applies to every routine that the dancer is in.
 pub type Change = leave(Leave) | swap(Swap)
@@ -31,12 +31,101 @@ ChangeError is Shown {
   }
 }
 
+pub spec fn Change.is_for(self, title: Text) -> Bool {
+  routine = match self {
+    :leave(leave) => leave.routine
+    :swap(swap) => swap.routine
+  }
+
+  routine is none or routine == title
+}
+
+pub spec fn Change.takes_out(self, name: Text, title: Text) -> Bool {
+  @is_for(title)
+    and name == match self {
+      :leave(leave) => leave.dancer
+      :swap(swap) => swap.dancer
+    }
+}
+
+pub spec fn Change.brings_in(self, name: Text, title: Text) -> Bool {
+  @is_for(title) and self is :swap(swap) and name == swap.substitute
+}
+
+spec fn without(cast: [Text], dancer: Text) -> [Text] {
+  claim cast.has(dancer) or result == cast
+
+  cast.filter(name => name != dancer)
+}
+
+spec fn swapped(cast: [Text], dancer: Text, substitute: Text) -> [Text] {
+  cast.map(name => if name == dancer { substitute } else { name })
+}
+
+spec fn Change.recast(self, cast: [Text], title: Text) -> [Text] {
+  if not @is_for(title) { return cast }
+  match self {
+    :leave(leave) => without(cast, leave.dancer)
+    :swap(swap) => swapped(cast, swap.dancer, swap.substitute)
+  }
+}
+
+// The cast that these changes leave an entry with.
+pub spec fn cast_after(entry: Entry, changes: [Change]) -> [Text] {
+  last = changes.last() else return entry.cast
+  last.recast(cast_after(entry, changes[..changes.size - 1]), entry.title)
+}
+
+// A dancer who leaves or is swapped out stays out, unless they're then brought back in.
+pub proof fn leavers_are_out(entry: Entry, changes: [Change], index: Int, name: Text) {
+  require 0 <= index < changes.size and changes[index].takes_out(name, entry.title)
+  require every later in index..changes.size { not changes[later].brings_in(name, entry.title) }
+
+  claim not cast_after(entry, changes).has(name)
+}
+
+// Nobody is dropped from a routine, or added to one, without a change that says so.
+pub proof fn only_named_dancers_move(entry: Entry, changes: [Change], name: Text) {
+  spec was_in = entry.cast.has(name)
+  spec is_in = cast_after(entry, changes).has(name)
+  claim if was_in and not is_in {
+    any change in changes { change.takes_out(name, entry.title) }
+  }
+
+  claim if is_in and not was_in {
+    any change in changes { change.brings_in(name, entry.title) }
+  }
+}
+
+// A cast that nobody is taken out of stays just as it was.
+pub proof fn other_casts_stay(entry: Entry, changes: [Change]) {
+  require every change in changes {
+    every name in entry.cast { not change.takes_out(name, entry.title) }
+  }
+
+  claim cast_after(entry, changes) == entry.cast
+}
+
 // Returns the cast of each of the team's entries, once the changes have been made in order.
 pub fn casts_after(team: Team, changes: [Change]) -> List<List<Text>> {
+  proved require team.has_distinct_titles()
+  proved require every entry in team.entries { team.can_field(entry.cast) }
+
   claim if succeeds { result.size == team.entries.size }
+  claim if succeeds {
+    every index, entry in team.entries { result[index] == cast_after(entry, changes) }
+  }
+
+  claim if succeeds {
+    every cast in result { team.can_field(cast) }
+  }
 
   var casts = team.entries.map(entry => entry.cast)
   for index, change in changes {
+    invariant casts.size == team.entries.size
+    invariant every at, entry in team.entries { casts[at] == cast_after(entry, changes[..index]) }
+    invariant every cast in casts { team.can_field(cast) }
+
     apply(edit casts, team, change) catch mistake {
       fail ChangeError { number: index + 1, mistake }
     }
@@ -46,28 +135,77 @@ pub fn casts_after(team: Team, changes: [Change]) -> List<List<Text>> {
 }
 
 fn apply(edit casts: [List<Text>], team: Team, change: Change) {
+  proved require casts.size == team.entries.size and team.has_distinct_titles()
+  proved require every cast in casts { team.can_field(cast) }
+
+  claim if succeeds {
+    every index, entry in team.entries {
+      casts[index] == change.recast((old casts)[index], entry.title)
+    }
+  }
+
+  claim if succeeds {
+    every cast in casts { team.can_field(cast) }
+  }
+
   match change {
-    :leave(leave) => for index in affected(casts, team, leave.dancer, leave.routine) {
-      casts[index].retain(name => name != leave.dancer)
+    :leave(Leave { dancer, routine }) => {
+      indexes = affected(casts, team, dancer, routine)
+      for done, index in indexes {
+        invariant every at, cast in casts {
+          before = (old casts)[at]
+          cast == if indexes[..done].has(at) { without(before, dancer) } else { before }
+        }
+
+        casts[index].retain(name => name != dancer)
+      }
     }
     :swap(Swap { dancer, substitute, routine }) => {
       if not team.dancers.has(substitute) { fail Mistake.unknown_dancer(substitute) }
-      for index in affected(casts, team, dancer, routine) {
+      indexes = affected(casts, team, dancer, routine)
+      for done, index in indexes {
+        invariant every at, cast in casts {
+          before = (old casts)[at]
+          cast == if indexes[..done].has(at) { swapped(before, dancer, substitute) } else { before }
+        }
+
+        invariant every cast in casts { team.can_field(cast) }
+
         if casts[index].has(substitute) {
           fail Mistake.already_in_routine(substitute, team.entries[index].title)
         }
 
-        // The substitute takes the same position, so that nobody else's odd cent moves.
-        for edit name in casts[index] {
-          if name == dancer { name = substitute }
-        }
+        swap_in(edit casts[index], dancer, substitute)
       }
     }
   }
 }
 
+// The substitute takes the same position, so that nobody else's odd cent moves.
+fn swap_in(edit cast: [Text], dancer: Text, substitute: Text) {
+  claim cast == swapped(old cast, dancer, substitute)
+
+  for edit name in cast {
+    if name == dancer { name = substitute }
+  }
+}
+
 // Returns the indexes of the entries that a change takes this dancer out of.
 fn affected(casts: [List<Text>], team: Team, dancer: Text, routine: Text?) -> List<Int> {
+  proved require casts.size == team.entries.size and team.has_distinct_titles()
+
+  claim if succeeds {
+    every index in result { 0 <= index < casts.size }
+  }
+
+  claim if succeeds { result.all_distinct(index => index) }
+  claim if succeeds {
+    every index, entry in team.entries {
+      result.has(index)
+        == (casts[index].has(dancer) and (routine is none or routine == entry.title))
+    }
+  }
+
   if not team.dancers.has(dancer) { fail Mistake.unknown_dancer(dancer) }
 
   if routine is some(title) {

@@ -33,19 +33,37 @@ TeamError is Shown {
   }
 }
 
+pub spec fn Team.has_distinct_titles(self) -> Bool { @entries.all_distinct(entry => entry.title) }
+
+// Everyone in the cast is on the team and is listed once, so its size is its number of dancers.
+pub spec fn Team.can_field(self, cast: [Text]) -> Bool {
+  cast.all_distinct(name => name) and every name in cast { @dancers.has(name) }
+}
+
 // `age_date` is the day on which the organizer takes ages.
 pub fn Team.validate(self, age_date: Date) {
+  claim succeeds
+    == (@has_distinct_titles()
+      and (every _, dancer in @dancers { dancer.born <= age_date })
+      and (every entry in @entries { entry.cast.size > 0 and @can_field(entry.cast) }))
+
   for name, dancer in @dancers {
     if dancer.born > age_date { fail TeamError.born_too_late(name, age_date) }
   }
 
   var titles = Set<Text>()
-  for entry in @entries {
+  for index, entry in @entries {
+    invariant every title: Text {
+      titles.has(title) == @entries[..index].any(it => it.title == title)
+    }
+
     if not titles.add(entry.title) { fail TeamError.repeated_title(entry.title) }
     if entry.cast.is_empty() { fail TeamError.empty_cast(entry.title) }
 
     var listed = Set<Text>()
-    for name in entry.cast {
+    for position, name in entry.cast {
+      invariant every other: Text { listed.has(other) == entry.cast[..position].has(other) }
+
       if not @dancers.has(name) { fail TeamError.unknown_dancer(entry.title, name) }
       if not listed.add(name) { fail TeamError.repeated_dancer(entry.title, name) }
     }

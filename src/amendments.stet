@@ -4,7 +4,7 @@ import time { Date }
 import ./awards { LostAward, lists_every_loss, lost_awards }
 import ./charges { Charge, charge_for, total_of }
 import ./deadlines
-import ./entry_limits { entry_count }
+import ./entry_limits { applies_to, are_within_limits, entry_count }
 import ./families { Balances, Share, by_family, owed_by, shares_of }
 import ./money { Money }
 import ./organizer { Limit, Rules }
@@ -68,19 +68,21 @@ pub fn amend(rules: Rules, team: Team, request: Request) -> Amendment {
     every routine in result.routines {
       match routine.after {
         :qualifies(category) => rules.fits_only(team.births(routine.cast), category)
-        :withdrawn(:over_limit(limit, allowed)) =>
-          rules.max_entries(limit) == allowed and entry_count(result.routines, limit) == allowed
+        :withdrawn(:over_limit(limit, allowed)) => applies_to(
+          rules, team, routine.cast, limit, allowed,
+        ) and entry_count(result.routines, limit) == allowed
         :withdrawn(reason) => rules.rules_out(team.births(routine.cast), reason)
       }
     }
   }
 
   // No dancer or division has too many entries.
+  claim if succeeds { are_within_limits(rules, result.routines) }
+
+  // What a routine was before the changes, which decides the awards that it had, is right too.
   claim if succeeds {
-    every limit: Limit {
-      if rules.max_entries(limit) is some(allowed) {
-        entry_count(result.routines, limit) <= allowed
-      }
+    every routine in result.routines {
+      rules.gives(team.births(routine.entry.cast), routine.before)
     }
   }
 
@@ -103,6 +105,7 @@ pub fn amend(rules: Rules, team: Team, request: Request) -> Amendment {
 
   casts = roster.casts_after(team, request.changes)
   routines = entry_limits.enforce(rules, reclassify(rules, team, casts))
+  proof entry_limits.no_limit_is_overlooked(rules, routines)
   terms = deadlines.terms_on(rules.deadlines, request.submitted)
   if not terms.allows_substitutes { refuse_substitutes(routines) }
 

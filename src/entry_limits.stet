@@ -2,6 +2,7 @@
 // fit. A routine takes one *place* under each limit that it counts toward.
 import ./organizer { Limit, Rules, Standing }
 import ./routines { Routine }
+import ./teams { Team }
 
 pub spec fn counts_toward(cast: [Text], standing: Standing, limit: Limit) -> Bool {
   standing is :qualifies(category) and match limit {
@@ -14,6 +15,74 @@ pub spec fn counts_toward(cast: [Text], standing: Standing, limit: Limit) -> Boo
 // The number of surviving routines that count toward a limit.
 pub spec fn entry_count(routines: [Routine], limit: Limit) -> Int {
   routines.count(routine => counts_toward(routine.cast, routine.after, limit))
+}
+
+spec fn dancer_entries(routines: [Routine], name: Text) -> Int {
+  routines.count(routine => routine.after is :qualifies(_) and routine.cast.has(name))
+}
+
+spec fn size_entries(routines: [Routine], name: Text, size: Text) -> Int {
+  routines.count(
+    it => it.after is :qualifies(category) and category.size == size and it.cast.has(name)
+  )
+}
+
+spec fn division_entries(routines: [Routine], division: Text) -> Int {
+  routines.count(it => it.after is :qualifies(category) and category.division == division)
+}
+
+spec fn is_within(count: Int, limit: Size?) -> Bool { count <= (limit else count) }
+
+// Every limit is kept. This reads the organizer's rules for itself, and not by `max_entries`.
+pub spec fn are_within_limits(rules: Rules, routines: [Routine]) -> Bool {
+  (every name: Text {
+    is_within(dancer_entries(routines, name), rules.max_entries_per_dancer)
+  })
+    and (every size, terms in rules.sizes {
+      every name: Text {
+        is_within(size_entries(routines, name, size), terms.max_entries_per_dancer)
+      }
+    })
+    and (every division, terms in rules.divisions {
+      is_within(division_entries(routines, division), terms.max_entries)
+    })
+}
+
+pub proof fn no_limit_is_overlooked(rules: Rules, routines: [Routine]) {
+  require every limit: Limit {
+    is_within(entry_count(routines, limit), rules.max_entries(limit))
+  }
+
+  claim are_within_limits(rules, routines)
+
+  prove every name: Text {
+    dancer_entries(routines, name) == entry_count(routines, :dancer(name))
+  }
+
+  prove every size, _ in rules.sizes {
+    every name: Text {
+      size_entries(routines, name, size) == entry_count(routines, :dancer_in_size(name, size))
+    }
+  }
+
+  prove every division, _ in rules.divisions {
+    division_entries(routines, division) == entry_count(routines, :division(division))
+  }
+}
+
+// The organizer does set this limit, and it applies to a routine with this cast.
+pub spec fn applies_to(rules: Rules, team: Team, cast: [Text], limit: Limit, allowed: Int) -> Bool {
+  match limit {
+    :dancer(name) => cast.has(name) and rules.max_entries_per_dancer == allowed
+    :dancer_in_size(name, size) => cast.has(name)
+      and rules.sizes.get(size) is some(terms)
+      and terms.dancers.covers(cast.size)
+      and terms.max_entries_per_dancer == allowed
+    :division(division) => cast.size > 0
+      and rules.divisions.get(division) is some(terms)
+      and terms.ages.covers(rules.age.average(team.births(cast)))
+      and terms.max_entries == allowed
+  }
 }
 
 fn places(cast: [Text], standing: Standing) -> Set<Limit> {

@@ -12,6 +12,15 @@ pub fn Span.has(self, number: Int) -> Bool { @min <= number and number <= (@max 
 
 fn Span.overlaps(self, other: Span) -> Bool { @has(other.min) or other.has(@min) }
 
+// The claims use these two, and not the code's tests above, so that a slip there can't hide.
+pub spec fn Span.covers(self, number: Int) -> Bool {
+  not (number < @min or (@max is some(highest) and number > highest))
+}
+
+spec fn Span.is_apart_from(self, other: Span) -> Bool {
+  (@max is some(highest) and highest < other.min) or (other.max is some(top) and top < @min)
+}
+
 pub type Fee = per_dancer(Amount) | per_routine(Amount)
 pub data SizeCategory { dancers: Span, fee: Fee, max_entries_per_dancer: Size? = none }
 
@@ -59,13 +68,13 @@ RulesError is Shown {
 pub spec fn Rules.is_unambiguous(self) -> Bool {
   sizes_are_apart = every name, size in @sizes {
     every other_name, other in @sizes {
-      name == other_name or not size.dancers.overlaps(other.dancers)
+      name == other_name or size.dancers.is_apart_from(other.dancers)
     }
   }
 
   divisions_are_apart = every name, division in @divisions {
     every other_name, other in @divisions {
-      name == other_name or not division.ages.overlaps(other.ages)
+      name == other_name or division.ages.is_apart_from(other.ages)
     }
   }
 
@@ -158,9 +167,9 @@ pub spec fn Rules.fits_only(self, births: [Date], category: Category) -> Bool {
     and category.age == @age.average(births)
     and @sizes.has(category.size)
     and @divisions.has(category.division)
-    and (every name, size in @sizes { size.dancers.has(births.size) == (name == category.size) })
+    and (every name, size in @sizes { size.dancers.covers(births.size) == (name == category.size) })
     and (every name, division in @divisions {
-      division.ages.has(category.age) == (name == category.division)
+      division.ages.covers(category.age) == (name == category.division)
     })
 }
 
@@ -170,20 +179,25 @@ pub spec fn Rules.rules_out(self, births: [Date], reason: Reason) -> Bool {
     :over_limit(_, _) => false  // That depends on the other routines, and not on these dancers.
     :no_dancers => births.size == 0
     :no_size_for(count) => count == births.size
-      and every _, size in @sizes { not size.dancers.has(count) }
+      and every _, size in @sizes { not size.dancers.covers(count) }
     :no_division_for(age) => births.size > 0
       and age == @age.average(births)
-      and every _, division in @divisions { not division.ages.has(age) }
+      and every _, division in @divisions { not division.ages.covers(age) }
+  }
+}
+
+// The standing is right for dancers with these dates of birth, leaving aside the limits on entries.
+pub spec fn Rules.gives(self, births: [Date], standing: Standing) -> Bool {
+  match standing {
+    :qualifies(category) => @fits_only(births, category)
+    :withdrawn(reason) => @rules_out(births, reason)
   }
 }
 
 // Classifies a routine whose dancers have these dates of birth.
 pub fn Rules.classify(self, births: [Date]) -> Standing {
   proved require @is_unambiguous()
-  claim match result {
-    :qualifies(category) => @fits_only(births, category)
-    :withdrawn(reason) => @rules_out(births, reason)
-  }
+  claim @gives(births, result)
 
   if births.is_empty() { return :withdrawn(:no_dancers) }
   size = @size_for(births.size) else return :withdrawn(:no_size_for(births.size))

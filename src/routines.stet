@@ -14,12 +14,8 @@ pub fn reclassify(rules: Rules, team: Team, casts: [List<Text>]) -> List<Routine
     routine.entry == team.entries[index] and routine.cast == casts[index]
   }
 
-  claim every routine in result {
-    match routine.after {
-      :qualifies(category) => rules.fits_only(team.births(routine.cast), category)
-      :withdrawn(reason) => rules.rules_out(team.births(routine.cast), reason)
-    }
-  }
+  claim every routine in result { rules.gives(team.births(routine.entry.cast), routine.before) }
+  claim every routine in result { rules.gives(team.births(routine.cast), routine.after) }
 
   var routines = List<Routine>()
   for index, entry in team.entries {

@@ -71,4 +71,9 @@ pub fn Team.validate(self, age_date: Date) {
 }
 
 // Returns the dates of birth of these dancers, who must be on the team.
-pub fn Team.births(self, cast: [Text]) -> List<Date> { cast.map(name => @dancers[name].born) }
+pub fn Team.births(self, cast: [Text]) -> List<Date> {
+  claim result.size == cast.size
+  claim every index, name in cast { result[index] == @dancers[name].born }
+
+  cast.map(name => @dancers[name].born)
+}

@@ -86,7 +86,11 @@ pub fn amend(rules: Rules, team: Team, request: Request) -> Amendment {
     }
   }
 
+  // Just the awards that were lost are listed, each with a true reason.
   claim if succeeds { lists_every_loss(result.lost_awards, rules, result.routines) }
+  claim if succeeds {
+    every loss in result.lost_awards { loss.is_true(rules, result.routines) }
+  }
 
   // The team's adjustment is the sum of the organizer's charges.
   claim if succeeds {

@@ -2,7 +2,7 @@
 import json { Json }
 import time { Date }
 import ./awards { LostAward, lists_every_loss, lost_awards }
-import ./charges { Charge, charge_for, total_of }
+import ./charges { Charge, charge_for, fee_for, list_price, total_of }
 import ./deadlines
 import ./entry_limits { applies_to, are_within_limits, entry_count }
 import ./families { Balances, Share, by_family, owed_by, shares_of }
@@ -50,7 +50,8 @@ pub fn amend(rules: Rules, team: Team, request: Request) -> Amendment {
     }
   }
 
-  // The amended entries are just the routines that qualify.
+  // The amended entries are just the routines that qualify. One that changed is paid up at its new
+  // price.
   claim if succeeds {
     survivors = result.routines.filter(routine => routine.after is :qualifies(_))
     result.entries.size == survivors.size and every index, routine in survivors {
@@ -58,7 +59,9 @@ pub fn amend(rules: Rules, team: Team, request: Request) -> Amendment {
       if routine.is_unchanged() {
         entry == routine.entry
       } else {
-        entry.title == routine.entry.title and entry.cast == routine.cast
+        entry.title == routine.entry.title
+          and entry.cast == routine.cast
+          and entry.paid.units == list_price(rules, routine)
       }
     }
   }
@@ -68,9 +71,10 @@ pub fn amend(rules: Rules, team: Team, request: Request) -> Amendment {
     every routine in result.routines {
       match routine.after {
         :qualifies(category) => rules.fits_only(team.births(routine.cast), category)
-        :withdrawn(:over_limit(limit, allowed)) => applies_to(
-          rules, team, routine.cast, limit, allowed,
-        ) and entry_count(result.routines, limit) == allowed
+        :withdrawn(:over_limit(limit, allowed)) => {
+          is_full = entry_count(result.routines, limit) == allowed
+          is_full and applies_to(rules, team, routine.cast, limit, allowed)
+        }
         :withdrawn(reason) => rules.rules_out(team.births(routine.cast), reason)
       }
     }
@@ -90,6 +94,21 @@ pub fn amend(rules: Rules, team: Team, request: Request) -> Amendment {
   claim if succeeds { lists_every_loss(result.lost_awards, rules, result.routines) }
   claim if succeeds {
     every loss in result.lost_awards { loss.is_true(rules, result.routines) }
+  }
+
+  // Nobody joins a routine once the deadline for substitutes has passed.
+  claim if succeeds
+      and rules.deadlines.any(it => it.after < request.submitted and not it.allows_substitutes) {
+    every routine in result.routines { routine.has_no_substitute() }
+  }
+
+  // There's one charge for each routine that changed or was withdrawn, and no other.
+  claim if succeeds {
+    changed = result.routines.filter(routine => not routine.is_unchanged())
+    in_force = deadlines.terms_on(rules.deadlines, request.submitted)
+    result.charges.size == changed.size and every index, charge in result.charges {
+      charge.is_right(rules, in_force, changed[index]) and charge.does_no_harm(changed[index])
+    }
   }
 
   // The team's adjustment is the sum of the organizer's charges.
@@ -117,7 +136,7 @@ pub fn amend(rules: Rules, team: Team, request: Request) -> Amendment {
   charges = affected.map(routine => charge_for(rules, terms, routine))
   shares = shares_of(team, affected, charges)
   Amendment {
-    entries: surviving_entries(routines, charges),
+    entries: surviving_entries(rules, routines),
     routines,
     lost_awards: lost_awards(rules, routines),
     charges,
@@ -128,17 +147,18 @@ pub fn amend(rules: Rules, team: Team, request: Request) -> Amendment {
 }
 
 // Forfeits and change fees are spent, so only the new fee counts as paid toward a later change.
-fn surviving_entries(routines: [Routine], charges: [Charge]) -> List<Entry> {
-  new_fees = Map.of(charges, charge => (charge.title, charge.fee))
+fn surviving_entries(rules: Rules, routines: [Routine]) -> List<Entry> {
   survivors = routines.filter(routine => routine.after is :qualifies(_))
   survivors.map(routine => {
     // Even the order of an unaffected cast is kept, since it says who paid the odd cents.
     if not routine.is_affected() { return routine.entry }
-    Entry { title: routine.entry.title, cast: routine.cast, paid: new_fees[routine.entry.title] }
+    Entry { title: routine.entry.title, cast: routine.cast, paid: fee_for(rules, routine) }
   })
 }
 
 fn refuse_substitutes(routines: [Routine]) {
+  claim succeeds == every routine in routines { routine.has_no_substitute() }
+
   for routine in routines {
     joiners = routine.joiners()
     if joiners.first() is some(dancer) {

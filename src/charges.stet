@@ -13,7 +13,36 @@ pub data Charge {
   adjustment: Money,  // What the team owes, or if it's negative, gets back.
 } where adjustment == fee - paid + forfeited + change_fee
 
-fn fee_for(rules: Rules, routine: Routine) -> Amount {
+// What the price list asks for a routine as it now stands, in cents.
+pub spec fn list_price(rules: Rules, routine: Routine) -> Int {
+  :qualifies(category) = routine.after else return 0
+  size = rules.sizes.get(category.size) else return 0
+  match size.fee {
+    :per_routine(amount) => amount.units
+    :per_dancer(amount) => amount.units * routine.cast.size
+  }
+}
+
+// Every figure is what the price list and the terms make it. The refund is rounded down.
+pub spec fn Charge.is_right(self, rules: Rules, terms: Terms, routine: Routine) -> Bool {
+  due = list_price(rules, routine) - routine.entry.paid.units
+  change_fee = if routine.after is :withdrawn(_) { 0 } else { terms.change_fee.units }
+  settled = if due >= 0 { due } else { -((-due * terms.refund_percent) / 100) }
+  @title == routine.entry.title
+    and @paid == routine.entry.paid
+    and @fee.units == list_price(rules, routine)
+    and @change_fee.units == change_fee
+    and @adjustment.units == settled + change_fee
+}
+
+// The team never gets back more than it paid, and a withdrawal never costs it more.
+pub spec fn Charge.does_no_harm(self, routine: Routine) -> Bool {
+  @adjustment >= -routine.entry.paid and (routine.after is :qualifies(_) or @adjustment <= 0)
+}
+
+pub fn fee_for(rules: Rules, routine: Routine) -> Amount {
+  claim if succeeds { result.units == list_price(rules, routine) }
+
   :qualifies(category) = routine.after else return 0
   match rules.sizes[category.size].fee {
     :per_routine(amount) => amount
@@ -23,9 +52,8 @@ fn fee_for(rules: Rules, routine: Routine) -> Amount {
 }
 
 pub fn charge_for(rules: Rules, terms: Terms, routine: Routine) -> Charge {
-  // The team never gets back more than it paid, and a withdrawal never costs it more.
-  claim if succeeds { result.adjustment >= -routine.entry.paid }
-  claim if succeeds and routine.after is :withdrawn(_) { result.adjustment <= 0 }
+  claim if succeeds { result.is_right(rules, terms, routine) }
+  claim if succeeds { result.does_no_harm(routine) }
 
   paid = routine.entry.paid
   fee = fee_for(rules, routine)

@@ -20,6 +20,17 @@ pub data Terms {
 // Returns the strictest of each term among the deadlines that have passed. So their order doesn't
 // matter, and a later deadline needn't repeat an earlier one's terms.
 pub fn terms_on(deadlines: [Deadline], submitted: Date) -> Terms {
+  // Each term is the default or comes from a deadline that has passed, and none of those is
+  // stricter.
+  spec passed = deadlines.filter(deadline => deadline.after < submitted)
+  claim every deadline in passed {
+    result.refund_percent <= deadline.refund_percent and result.change_fee >= deadline.change_fee
+  }
+
+  claim result.refund_percent == 100 or passed.any(it => it.refund_percent == result.refund_percent)
+  claim result.change_fee == 0 or passed.any(it => it.change_fee == result.change_fee)
+  claim result.allows_substitutes == passed.all(it => it.allows_substitutes)
+
   var terms = Terms {}
   for deadline in deadlines {
     if submitted <= deadline.after { continue }

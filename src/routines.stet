@@ -30,13 +30,21 @@ pub fn reclassify(rules: Rules, team: Team, casts: [List<Text>]) -> List<Routine
 // Returns the dancers who paid for this routine and are no longer in it.
 pub fn Routine.leavers(self) -> List<Text> { names_not_in(@entry.cast, @cast) }
 
+pub spec fn Routine.has_no_substitute(self) -> Bool {
+  every name in @cast { @entry.cast.has(name) }
+}
+
 // Returns the dancers who are in this routine and didn't pay for it.
-pub fn Routine.joiners(self) -> List<Text> { names_not_in(@cast, @entry.cast) }
+pub fn Routine.joiners(self) -> List<Text> {
+  claim result.is_empty() == @has_no_substitute()
+
+  names_not_in(@cast, @entry.cast)
+}
 
 // The routine goes on with just the dancers who paid for it.
 pub spec fn Routine.is_unchanged(self) -> Bool {
   @after is :qualifies(_)
-    and (every name in @cast { @entry.cast.has(name) })
+    and @has_no_substitute()
     and (every name in @entry.cast { @cast.has(name) })
 }
 

@@ -1,6 +1,6 @@
 // Divides the organizer's charges among the dancers, and adds them up by family.
 import ./charges { Charge }
-import ./money { Money }
+import ./money { Amount, Money }
 import ./routines { Routine }
 import ./teams { Team }
 
@@ -10,45 +10,132 @@ pub data Share { title: Text, dancer: Text, family: Text, adjustment: Money }
 // What each dancer or family owes, by name. A negative balance is money that comes back.
 pub type Balances = Map<Text, Money>
 
+// A dancer's cents of an amount that a cast shares equally. Odd cents go to those listed first.
+pub spec fn equal_part(amount: Amount, cast: [Text], name: Text) -> Int {
+  position = cast.find(name) else return 0
+  amount.units / cast.size + if position < amount.units % cast.size { 1 } else { 0 }
+}
+
+// A dancer owes their part of the new fee and the change fee, less their part of what was paid. If
+// the fee leaves them a refund, some or all of that may be forfeited.
+pub spec fn is_own_part(cents: Int, name: Text, routine: Routine, charge: Charge) -> Bool {
+  due = equal_part(charge.fee, routine.cast, name)
+    - equal_part(charge.paid, routine.entry.cast, name)
+  forfeited = cents - due - equal_part(charge.change_fee, routine.cast, name)
+  0 <= forfeited <= max(-due, 0)
+}
+
+spec fn cents_of(balances: Balances, name: Text) -> Int { (balances.get(name) else 0).units }
+
 fn post(edit balances: Balances, name: Text, amount: Money) {
   balances[name] = money.add(balances.get(name) else 0, amount)
 }
 
-// Adds `amount` to the named balances, in proportion to their weights.
-fn spread(edit balances: Balances, amount: Money, names: [Text], weights: [Int]) {
-  require names.size == weights.size
+table Posting | sign: Int {
+  debit       | 1
+  credit      | -1
+}
+
+fn spread_evenly(edit balances: Balances, posting: Posting, amount: Amount, names: [Text]) {
+  proved require names.all_distinct(name => name) and (amount == 0 or names.size > 0)
+
   claim if succeeds {
-    balances.values().sum() == (old balances).values().sum() + amount
+    balances.values().sum().units
+      == (old balances).values().sum().units + posting.sign * amount.units
+  }
+
+  claim if succeeds {
+    every name: Text {
+      cents_of(balances, name)
+        == cents_of(old balances, name) + posting.sign * equal_part(amount, names, name)
+    }
   }
 
   if amount == 0 { return }
 
-  parts = amount.split_by_weights(weights) else panic("someone bears every amount but zero")
-  for index, part in parts { post(edit balances, names[index], part) }
+  cents_each = amount.units / names.size
+  odd_cents = amount.units % names.size
+  for index, name in names {
+    invariant balances.values().sum().units
+      == (old balances).values().sum().units
+        + posting.sign * (cents_each * index + min(index, odd_cents))
+    invariant every other: Text {
+      posted = if names[..index].has(other) { equal_part(amount, names, other) } else { 0 }
+      cents_of(balances, other) == cents_of(old balances, other) + posting.sign * posted
+    }
+
+    cents = cents_each + Int(index < odd_cents)
+    prove names.find(name) == index
+    prove cents == equal_part(amount, names, name)
+    post(edit balances, name, Money.units(posting.sign * cents))
+  }
 }
 
-fn spread_evenly(edit balances: Balances, amount: Money, names: [Text]) {
-  spread(edit balances, amount, names, List.filled(names.size, 1))
+// What the organizer keeps comes out of the refunds, so that it never becomes anyone's debt.
+fn forfeit(edit balances: Balances, amount: Amount) {
+  proved require amount == 0 or amount.units <= -balances.values().sum().units
+
+  claim if succeeds {
+    balances.values().sum() == (old balances).values().sum() + amount
+  }
+
+  claim if succeeds {
+    every name: Text {
+      before = cents_of(old balances, name)
+      before <= cents_of(balances, name) <= max(before, 0)
+    }
+  }
+
+  if amount == 0 { return }
+
+  names = balances.keys()
+  refunds = balances.values().map(balance => max(-balance.units, 0))
+  prove amount.units <= refunds.sum()
+  parts = Money(amount).split_by_weights(refunds) else panic("only a refund is forfeited")
+  prove every index, part in parts { 0 <= part.units <= refunds[index] }
+  for index, part in parts {
+    invariant every name: Text {
+      before = cents_of(old balances, name)
+      if names[..index].has(name) {
+        before <= cents_of(balances, name) <= max(before, 0)
+      } else {
+        cents_of(balances, name) == before
+      }
+    }
+
+    post(edit balances, names[index], part)
+  }
 }
 
-// Each dancer is credited with their part of what was paid, and owes their part of the new fee.
+// The charge is one that these dancers can share.
+pub spec fn can_share(routine: Routine, charge: Charge) -> Bool {
+  routine.entry.cast.size > 0
+    and routine.entry.cast.all_distinct(name => name)
+    and routine.cast.all_distinct(name => name)
+    and (routine.cast.size > 0 or charge.fee + charge.change_fee == 0)
+    and charge.forfeited <= max(charge.paid - charge.fee, 0)
+}
+
 fn dancer_balances(routine: Routine, charge: Charge) -> Balances {
+  proved require can_share(routine, charge)
+
   claim if succeeds { result.values().sum() == charge.adjustment }
+  claim if succeeds {
+    every name: Text { is_own_part(cents_of(result, name), name, routine, charge) }
+  }
 
   var balances: Balances = Map()
-  spread_evenly(edit balances, -charge.paid, routine.entry.cast)
-  spread_evenly(edit balances, charge.fee, routine.cast)
-
-  // What the organizer keeps comes out of the refunds, so that it never becomes anyone's debt.
-  refunds = balances.values().map(balance => max(-balance.units, 0))
-  spread(edit balances, charge.forfeited, balances.keys(), refunds)
-
-  spread_evenly(edit balances, charge.change_fee, routine.cast)
+  spread_evenly(edit balances, :credit, charge.paid, routine.entry.cast)
+  spread_evenly(edit balances, :debit, charge.fee, routine.cast)
+  forfeit(edit balances, charge.forfeited)
+  spread_evenly(edit balances, :debit, charge.change_fee, routine.cast)
   balances
 }
 
 // Shares of zero are left out.
 fn routine_shares(team: Team, routine: Routine, charge: Charge) -> List<Share> {
+  proved require can_share(routine, charge)
+
   claim if succeeds { result.sum(share => share.adjustment) == charge.adjustment }
 
   shares = dancer_balances(routine, charge).map((dancer, adjustment) => {
@@ -61,6 +148,8 @@ fn routine_shares(team: Team, routine: Routine, charge: Charge) -> List<Share> {
 // Divides up each routine's charge, which is at the same index.
 pub fn shares_of(team: Team, routines: [Routine], charges: [Charge]) -> List<Share> {
   require routines.size == charges.size
+  proved require every index, charge in charges { can_share(routines[index], charge) }
+
   claim if succeeds {
     result.sum(share => share.adjustment) == charges.sum(charge => charge.adjustment)
   }

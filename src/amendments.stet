@@ -5,7 +5,7 @@ import ./awards { LostAward, lists_every_loss, lost_awards }
 import ./charges { Charge, charge_for, fee_for, list_price, total_of }
 import ./deadlines
 import ./entry_limits { applies_to, are_within_limits, entry_count }
-import ./families { Balances, Share, by_family, owed_by, shares_of }
+import ./families { Balances, Share, by_family, divides_fairly, harm_nobody, owed_by, shares_of }
 import ./money { Money }
 import ./organizer { Limit, Rules }
 import ./roster { Change, cast_after }
@@ -116,9 +116,31 @@ pub fn amend(rules: Rules, team: Team, request: Request) -> Amendment {
     result.team_adjustment == result.charges.sum(charge => charge.adjustment)
   }
 
+  // Each dancer has their own part of each charge, on their own family's bill, and no other share.
+  claim if succeeds {
+    changed = result.routines.filter(routine => not routine.is_unchanged())
+    every index, routine in changed {
+      divides_fairly(result.shares, routine, result.charges[index])
+    }
+  }
+
+  claim if succeeds {
+    every share in result.shares {
+      share.is_on_own_bill(team) and any charge in result.charges { charge.title == share.title }
+    }
+  }
+
+  // Nobody gets back more than they paid, or is charged for a routine that they left or that didn't
+  // change.
+  claim if succeeds {
+    every routine in result.routines { harm_nobody(result.shares, routine) }
+  }
+
   // Each family has its own dancers' shares, and the families add up to the team.
   claim if succeeds {
-    every family, adjustment in result.families { adjustment == owed_by(result.shares, family) }
+    every family: Text {
+      (result.families.get(family) else 0) == owed_by(result.shares, family)
+    }
   }
 
   claim if succeeds { result.families.values().sum() == result.team_adjustment }
@@ -135,6 +157,10 @@ pub fn amend(rules: Rules, team: Team, request: Request) -> Amendment {
   affected = routines.filter(routine => routine.is_affected())
   charges = affected.map(routine => charge_for(rules, terms, routine))
   shares = shares_of(team, affected, charges)
+  prove every index, routine in affected { harm_nobody(shares, routine) } by {
+    families.fair_shares_harm_nobody(shares, routine, charges[index])
+  }
+
   Amendment {
     entries: surviving_entries(rules, routines),
     routines,

@@ -132,30 +132,107 @@ fn dancer_balances(routine: Routine, charge: Charge) -> Balances {
   balances
 }
 
+// The sum of one dancer's shares for one routine, in cents.
+pub spec fn owed_for(shares: [Share], title: Text, name: Text) -> Int {
+  shares.sum(it => if it.title == title and it.dancer == name { it.adjustment.units } else { 0 })
+}
+
+pub spec fn divides_fairly(shares: [Share], routine: Routine, charge: Charge) -> Bool {
+  every name: Text {
+    is_own_part(owed_for(shares, charge.title, name), name, routine, charge)
+  }
+}
+
+// Nobody gets back more than they paid for the routine, or is charged for it if they don't dance it
+// or it didn't change.
+pub spec fn harm_nobody(shares: [Share], routine: Routine) -> Bool {
+  entry = routine.entry
+  if routine.is_unchanged() {
+    return every share in shares { share.title != entry.title }
+  }
+
+  every name: Text {
+    cents = owed_for(shares, entry.title, name)
+    still_dances = routine.after is :qualifies(_) and routine.cast.has(name)
+    cents >= -equal_part(entry.paid, entry.cast, name) and (still_dances or cents <= 0)
+  }
+}
+
+pub proof fn fair_shares_harm_nobody(shares: [Share], routine: Routine, charge: Charge) {
+  require not routine.is_unchanged() and divides_fairly(shares, routine, charge)
+  require charge.title == routine.entry.title and charge.paid == routine.entry.paid
+  require routine.after is :qualifies(_) or (charge.fee == 0 and charge.change_fee == 0)
+
+  claim harm_nobody(shares, routine)
+}
+
+pub spec fn Share.is_on_own_bill(self, team: Team) -> Bool {
+  team.dancers.get(@dancer) is some(dancer) and @family == dancer.family
+}
+
 // Shares of zero are left out.
 fn routine_shares(team: Team, routine: Routine, charge: Charge) -> List<Share> {
   proved require can_share(routine, charge)
 
   claim if succeeds { result.sum(share => share.adjustment) == charge.adjustment }
+  claim if succeeds { divides_fairly(result, routine, charge) }
+  claim if succeeds {
+    every share in result { share.title == charge.title and share.is_on_own_bill(team) }
+  }
 
-  shares = dancer_balances(routine, charge).map((dancer, adjustment) => {
+  balances = dancer_balances(routine, charge)
+  shares = balances.map((dancer, adjustment) => {
     Share { title: charge.title, dancer, family: team.dancers[dancer].family, adjustment }
   })
 
-  shares.filter(share => share.adjustment != 0)
+  prove every name: Text {
+    owed_for(shares, charge.title, name) == cents_of(balances, name)
+  }
+
+  owing = shares.filter(share => share.adjustment != 0)
+  prove every name: Text {
+    owed_for(owing, charge.title, name) == owed_for(shares, charge.title, name)
+  }
+
+  owing
 }
 
 // Divides up each routine's charge, which is at the same index.
 pub fn shares_of(team: Team, routines: [Routine], charges: [Charge]) -> List<Share> {
   require routines.size == charges.size
   proved require every index, charge in charges { can_share(routines[index], charge) }
+  proved require charges.all_distinct(charge => charge.title)
 
   claim if succeeds {
     result.sum(share => share.adjustment) == charges.sum(charge => charge.adjustment)
   }
 
+  claim if succeeds {
+    every index, charge in charges { divides_fairly(result, routines[index], charge) }
+  }
+
+  claim if succeeds {
+    every share in result {
+      share.is_on_own_bill(team) and any charge in charges { charge.title == share.title }
+    }
+  }
+
   var shares = List<Share>()
-  for index, charge in charges { shares.append(routine_shares(team, routines[index], charge)) }
+  for index, charge in charges {
+    invariant every share in shares {
+      share.is_on_own_bill(team) and any done in 0..index { charges[done].title == share.title }
+    }
+
+    invariant every done in 0..index { divides_fairly(shares, routines[done], charges[done]) }
+
+    added = routine_shares(team, routines[index], charge)
+    prove every name: Text { owed_for(shares, charge.title, name) == 0 }
+    prove every done in 0..index {
+      every name: Text { owed_for(added, charges[done].title, name) == 0 }
+    }
+
+    shares.append(added)
+  }
 
   shares
 }

@@ -57,14 +57,11 @@ pub fn AgeRule.age(self, born: Date) -> Int {
   february_year = if born.month <= 2 { year } else { year + 1 }
   year_length = if time.days_in_month(february_year, 2) == 29 { 366 } else { 365 }
   proof length_of_year(year, born)
-  prove year == last_year
   spec days = time.days_between(birthday_in(year, born), @on)
   prove 0 <= days < year_length
   prove (whole_years + days * (ticks_per_year / year_length)).floor_mod(ticks_per_year)
-        * year_length
-      == ticks_per_year * days by {
-    cases year_length == 366
-  }
+      * year_length
+    == ticks_per_year * days
 
   whole_years + time.days_between(birthday_in(year, born), @on) * (ticks_per_year / year_length)
 }

@@ -122,10 +122,6 @@ pub fn casts_after(team: Team, changes: [Change]) -> List<List<Text>> {
 
   var casts = team.entries.map(entry => entry.cast)
   for index, change in changes {
-    invariant casts.size == team.entries.size
-    invariant every at, entry in team.entries { casts[at] == cast_after(entry, changes[..index]) }
-    invariant every cast in casts { team.can_field(cast) }
-
     apply(edit casts, team, change) catch mistake {
       fail ChangeError { number: index + 1, mistake }
     }

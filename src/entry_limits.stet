@@ -180,10 +180,9 @@ fn contenders(rules: Rules, bids: [Bid]) -> List<Bool> {
 // a place that another contender has paid for and still needs.
 fn priorities(rules: Rules, routines: [Routine]) -> List<Bool> {
   bids = bids_of(rules, routines)
-  may_fit = contenders(rules, bids)
-  var reserved = places_held(bids, may_fit), goes_first = List<Bool>()
-  for index, bid in bids {
-    fits = may_fit[index] and reserved.first_full(rules, bid.asked) is none
+  var reserved = places_held(bids, contenders(rules, bids)), goes_first = List<Bool>()
+  for bid in bids {
+    fits = reserved.first_full(rules, bid.asked) is none
     if fits { reserved.add(bid.asked) }
     goes_first.push(fits)
   }

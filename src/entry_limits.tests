@@ -6,11 +6,11 @@ import ./teams { Entry }
 // is withdrawn over.
 fn limits_hit(rules: Rules, casts: [Str], changes: List<Change>) -> List<Limit?> {
   var team = sample_team()
-  team.dancers["Gus"] = team.dancers["Fay"]
+  for name in ["Gus", "Hal", "Ida", "Jo", "Kit", "Lou"] { team.dancers[name] = team.dancers["Fay"] }
   team.entries.clear()
   for index, names in casts {
     cast = names.words().map(name => "{name}")
-    team.entries.push(Entry { title: "ABCD"[index..index + 1], cast, paid: 0 })
+    team.entries.push(Entry { title: "ABCDEF"[index..index + 1], cast, paid: 0 })
   }
 
   amend_early(rules, team, changes).routines.map(limit_hit)
@@ -64,6 +64,22 @@ test "a place that's held for a routine that can't go on doesn't upset the coach
   ]
   expect limits_hit(limited(per_dancer: 1), ["Ann Bea", "Di", "Fay Gus", "Eve"], changes)
     == [none, :dancer("Cy"), :dancer("Fay"), none]
+}
+
+test "a freed place can settle another routine, which frees a place in turn" {
+  // A gets Eve, so B frees Fay for C. C keeps Ida, so D frees Kit for E, which gets Cy before F.
+  casts = ["Gus", "Fay Hal", "Ida Jo", "Kit Lou", "Ann Bea", "Di"]
+  changes: List<Change> = [
+    swaps("Gus", "Eve"),
+    swaps("Hal", "Eve"),
+    swaps("Jo", "Fay"),
+    swaps("Lou", "Ida"),
+    swaps("Ann", "Kit"),
+    swaps("Bea", "Cy"),
+    swaps("Di", "Cy"),
+  ]
+  expect limits_hit(limited(per_dancer: 1), casts, changes)
+    == [none, :dancer("Fay"), none, :dancer("Kit"), none, :dancer("Cy")]
 }
 
 test "of routines that want each other's places, the one listed first goes on" {

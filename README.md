@@ -53,15 +53,26 @@ It fails with a `RulesError`, a `TeamError`, a `ChangeError`, a `LateSubstitute`
 
 For every result that `amend` returns:
 
-- Every paid entry is accounted for, and the amended entries are just those that still qualify.
-- Each of those fits exactly one size and one division, by its dancers' average age, rounded the organizer's way. A dancer's age turns over on their birthday.
-- No dancer or division is over a limit.
-- Each withdrawal's reason is true: there are no dancers, no size or division fits, or the surviving routines fill a limit.
-- The families' adjustments add up to the team's, which is the sum of the organizer's charges. No charge refunds more than was paid for its routine, and a withdrawal never costs extra.
-- Every routine that loses its eligibility for an award is listed. A routine's category before the changes, and whether it meets an award's sizes, divisions and number of dancers, are only tested.
+- **Casts.** Each is the one that the changes leave, made in order. A dancer who leaves or is swapped out stays out unless they're swapped back in, and nobody else moves. No cast has a dancer twice, or one who isn't on the team. Nobody joins after the deadline for substitutes.
+- **Entries.** Every paid entry is accounted for, and the amended entries are just those that still qualify. One that didn't change comes back as it was given, and one that did has its new cast, with its new fee as `paid`.
+- **Categories.** Each survivor fits exactly one size and one division, by its dancers' average age, rounded the organizer's way. The category that a routine had before the changes is right too. An age turns over on the birthday, and an exact one adds the part of the time to the next birthday that has gone by (if that's before the year 10000).
+- **Limits.** No dancer or division is over a limit.
+- **Withdrawals.** Each reason is true: there are no dancers, no size or division fits, or the survivors fill a limit that applies to the routine.
+- **Awards.** A routine is listed just if it lost its eligibility, and with a true reason.
+- **Charges.** There's one for each routine that changed or was withdrawn, and no other. Each follows the price list and the strictest terms of the deadlines that have passed. None refunds more than was paid, and a withdrawal never costs extra.
+- **Dancers.** Nobody gets back more than they paid for a routine, or is charged for one that they left, that was withdrawn or that didn't change. Each dancer owes their equal part of the new fee and the change fee, less their part of what was paid, to the cent. A forfeit only comes out of refunds. What a dancer paid is taken to be an equal part of the entry's `paid`.
+- **Families.** Each family's adjustment is the sum of its own dancers' shares. The families add up to the team's adjustment, which is the sum of the charges.
+
+The proofs are about one call that returns a result. They stop at `amend`, so they don't cover reading the files or printing the report.
 
 ## What's only tested
 
-- Against plain restatements of the rules, on generated competitions: that valid input gets a result, the casts that the changes leave, the part of a year in an exact age, which routine gives way at a limit, that no award is wrongly listed as lost, the amounts of fees and refunds, and each dancer's share and family. That includes that nobody gets back more than they paid, or is charged for a routine that they left or that didn't change.
-- By examples: deadlines, refusals of bad input, the report and the JSON.
+- Against plain restatements of the rules, on generated competitions. These vary the organizer's age date, categories, prices, limits, deadlines and awards, and have dropouts from all routines and changes that build on each other. They check:
+  - that valid input gets a result, and that a senseless change or a late substitute is refused
+  - which routine gives way at a limit: one that asks for a new place, and then by the coach's order
+  - that a forfeit is divided in proportion to the refunds
+  - that nobody gets back more than they paid over several requests in a row
+- By examples: the order among routines that want each other's places, the reasons given for refusing input, the report and the JSON.
 - Through the built program: 5,000 routines with 500 dropouts, which take under a second.
+
+A `Charge` is also checked at run time, so that its figures add up even when it's read from JSON.

@@ -88,6 +88,27 @@ test "of routines that want each other's places, the one listed first goes on" {
     == [none, :dancer("Cy"), :dancer("Ann")]
 }
 
+test "a routine that waits behind a ring keeps its turn" {
+  // A and B both want Cy. A also wants Fay, who is free once C has won its ring with D.
+  casts = ["Ann Bea", "Di", "Gus Hal", "Jo Ida Fay Kit"]
+  changes: List<Change> = [
+    swaps("Ann", "Fay"),
+    swaps("Bea", "Cy"),
+    swaps("Di", "Cy"),
+    swaps("Hal", "Ida"),
+    swaps("Jo", "Gus"),
+  ]
+  expect limits_hit(limited(per_dancer: 1), casts, changes)
+    == [none, :dancer("Cy"), none, :dancer("Gus")]
+}
+
+test "an entry that was over a limit already doesn't upset the coach's order" {
+  // A and B both want Cy. A also wants Fay, who is free because D was Eve's second entry.
+  changes: List<Change> = [swaps("Ann", "Fay"), swaps("Bea", "Cy"), swaps("Di", "Cy")]
+  expect limits_hit(limited(per_dancer: 1), ["Ann Bea", "Di", "Eve", "Eve Fay"], changes)
+    == [none, :dancer("Cy"), none, :dancer("Eve")]
+}
+
 test "entries that were over a limit already are reported, unless the changes mend that" {
   expect limits_hit(limited(solos: 1), ["Di", "Di"], []) == [none, :dancer_in_size("Di", "Solo")]
   expect limits_hit(limited(solos: 1), ["Di", "Di"], [swaps("Di", "Fay", "A")]) == [none, none]

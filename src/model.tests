@@ -410,6 +410,97 @@ test "even in a ring, a routine only gives way for asking for a new place" (
   }
 }
 
+// Routines that compete for a few spare dancers and borrow each other's, often in rings. In half of
+// these, some were over the limit as they were paid for.
+fn tangled_case(seed: u32) -> Case {
+  var rng = random.new(seed)
+  var case = Case { rules: sample_rules(), team: Team { dancers: Map(), entries: [] } }
+  allowed = 1 + rng.below(2)
+  case.rules.max_entries_per_dancer = allowed
+  case.rules.sizes["Small"].dancers = Span { min: 3, max: 4 }
+  can_start_over_limit = rng.chance(0.5)
+  routine_count = 12
+  var numbers = List.filled_by(routine_count, number => number)
+  rng.shuffle(edit numbers)
+  for number in numbers {
+    title = "routine {number}"
+    var paid_cast: List<Text> = ["lead {number / allowed}", "partner {number / allowed}"]
+    var cast = copy paid_cast
+    wanted = [
+      ("lead {(number / allowed) ^ 1}", 0.6),
+      ("partner {rng.below(routine_count) / allowed}", 0.4),
+      ("spare {rng.below(3)}", 0.4),
+    ]
+    for (name, chance) in wanted {
+      if cast.has(name) or not rng.chance(chance) { continue }
+      cast.push(name)
+      if can_start_over_limit and rng.chance(0.3) {
+        paid_cast.push(name)
+      } else {
+        leaver = "leaver {case.changes.size}"
+        paid_cast.push(leaver)
+        case.changes.push(swaps(leaver, name, title))
+      }
+    }
+
+    for name in paid_cast + cast {
+      case.team.dancers[name] = Dancer { family: "", born: born_aged(12) }
+    }
+
+    case.casts.push(cast)
+    case.team.entries.push(Entry { title, cast: paid_cast, paid: 0 })
+  }
+
+  case
+}
+
+// A place that too many routines need, and those of them with a better right than this one. Those
+// that paid for it come first, and otherwise it goes by the coach's order.
+data Wait { allowed: Size, ahead: List<Int> }
+
+// Returns each routine's waits.
+fn Case.waits(self) -> List<List<Wait>> {
+  paid_for = @team.entries.map(entry => @places(entry.cast))
+  needed = @casts.map(cast => @places(cast))
+  indexes = List.filled_by(needed.size, index => index)
+  indexes.map(index => needed[index].filter_map((place, allowed) => {
+    rank = (not paid_for[index].has(place), index)
+    ahead = indexes.filter(
+      other => needed[other].has(place) and (not paid_for[other].has(place), other) < rank
+    )
+    if ahead.size >= allowed { Wait { allowed, ahead } } else { none }
+  }))
+}
+
+fn is_in_ring(waits: [List<Wait>], index: Int) -> Bool {
+  var reached = Set<Int>(), pending: List<Int> = [index]
+  while pending.pop() is some(next) {
+    for other in waits[next].flat_map(wait => wait.ahead) {
+      if reached.add(other) { pending.push(other) }
+    }
+  }
+
+  reached.has(index)
+}
+
+fn Wait.is_lost(self, routines: [Routine]) -> Bool {
+  @ahead.count(other => routines[other].after is :qualifies(_)) >= @allowed
+}
+
+test "outside a ring, a routine only gives way to survivors with a better right" (
+  world: World,
+  seed: u32,
+) {
+  case = each(world.case(), crowded_case(seed), tangled_case(seed))
+  routines = case.amended().routines
+  waits = case.waits()
+  for index, routine in routines {
+    if routine.after is :withdrawn(:over_limit(_, _)) and not is_in_ring(waits, index) {
+      expect waits[index].any(wait => wait.is_lost(routines))
+    }
+  }
+}
+
 test "of entries that were over a limit already, those listed first are kept" (world: World) {
   case = world.case()
   var kept = List<Entered>()

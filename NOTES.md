@@ -2,7 +2,8 @@
 
 ## Open questions for the owner
 - **What is an exact age?** Here it's whole years plus the part of a year since the last birthday, on the organizer's date, and only the average is rounded. Many organizers average whole years, so their rules can say that instead.
-- **Which routine gives way at a limit?** Here it's one that newly asks for a place, and among those the one that the coach listed last. It's withdrawn, with the reason, and the coach can reorder the entries and run again. Routines can wait in a ring, each for a place that the next has paid for, and then one may have to lose a place that it paid for. The ring's places stay held until the routines that don't need them are placed, and the rest are then taken in the coach's order. So a routine that waits for one of those places can lose to one that's listed later.
+- **Which routine gives way at a limit?** Here it's one that newly asks for a place, and among those the one that the coach listed last. It's withdrawn, with the reason, and the coach can reorder the entries and run again.
+- **Which routine wins a ring?** Routines can wait in a ring, each for a place that the next has a better right to, as when two duets each borrow a dancer from the other. Here the first one listed that can go on without a place that another has paid for does so, or if none can, the first of all. So within a ring, a routine can lose a place that it paid for, or lose to one listed later, even where another choice would have avoided that. The alternative is to refuse the request, and have the coach choose.
 - **Who bears what the organizer doesn't refund?** Here it's the dancers who would have had that money back, and not the whole team.
 - **Does a discount survive a change?** Here it doesn't. A routine whose cast changes is priced again by the fees supplied, less what was paid. A team on a special rate should supply that rate.
 

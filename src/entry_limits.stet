@@ -1,6 +1,7 @@
 // Keeps a team within the organizer's limits on entries, by withdrawing the routines that don't
 // fit. A routine takes one *place* under each limit that it counts toward.
 import ./organizer { Limit, Rules, Standing }
+import ./precedence { Need }
 import ./routines { Routine }
 import ./teams { Team }
 
@@ -123,71 +124,9 @@ fn Tally.first_full(self, rules: Rules, needed: Set<Limit>) -> (Limit, Size)? {
   none
 }
 
-// The places that a routine needs: those that it has paid for, and those that it newly asks for.
-type Bid { held: Set<Limit>, asked: Set<Limit> }
-
-fn bids_of(rules: Rules, routines: [Routine]) -> List<Bid> {
-  var bids = List<Bid>(), contested = Set<Limit>()
-  for routine in routines {
-    paid_for = places(routine.entry.cast, routine.before)
-    var held = places(routine.cast, routine.after)
-    var asked = held.difference(paid_for)
-    asked.retain(limit => rules.max_entries(limit) is not none)
-    held.retain(limit => paid_for.has(limit))
-    contested.add_all(asked)
-    bids.push(Bid { held, asked })
-  }
-
-  // A place that nobody asks for can't stand in anyone's way, and counting those takes time.
-  for edit bid in bids { bid.held.retain(limit => contested.has(limit)) }
-  bids
-}
-
-fn places_held(bids: [Bid], is_rival: [Bool]) -> Tally {
-  var reserved = Tally {}
-  for index, bid in bids {
-    if is_rival[index] { reserved.add(bid.held) }
-  }
-
-  reserved
-}
-
-// Says which bids would fit if all these rivals went on. A bid comes after the places that a rival
-// holds, and those that a rival listed earlier asks for.
-fn fits_beside(rules: Rules, bids: [Bid], is_rival: [Bool]) -> List<Bool> {
-  var reserved = places_held(bids, is_rival), fits = List<Bool>()
-  for index, bid in bids {
-    fits.push(reserved.first_full(rules, bid.asked) is none)
-    if is_rival[index] { reserved.add(bid.asked) }
-  }
-
-  fits
-}
-
-// Rules out the bids that lose to ones that are sure to fit. That frees their places, which can
-// make others sure in turn.
-fn contenders(rules: Rules, bids: [Bid]) -> List<Bool> {
-  var may_fit = List.filled(bids.size, true)
-  loop {
-    sure_to_fit = fits_beside(rules, bids, may_fit)
-    narrowed = fits_beside(rules, bids, sure_to_fit)
-    if narrowed == may_fit { return may_fit }
-    may_fit = narrowed
-  }
-}
-
-// Says which routines get their places first: those that fit, in the coach's order, without taking
-// a place that another contender has paid for and still needs.
-fn priorities(rules: Rules, routines: [Routine]) -> List<Bool> {
-  bids = bids_of(rules, routines)
-  var reserved = places_held(bids, contenders(rules, bids)), goes_first = List<Bool>()
-  for bid in bids {
-    fits = reserved.first_full(rules, bid.asked) is none
-    if fits { reserved.add(bid.asked) }
-    goes_first.push(fits)
-  }
-
-  goes_first
+fn needs_of(routine: Routine) -> List<Need> {
+  paid_for = places(routine.entry.cast, routine.before)
+  places(routine.cast, routine.after).map(limit => Need { limit, is_paid_for: paid_for.has(limit) })
 }
 
 type Verdict = waiting | admitted | refused(Limit, Size)
@@ -267,13 +206,13 @@ pub fn enforce(rules: Rules, routines: [Routine]) -> List<Routine> {
     }
   }
 
-  goes_first = priorities(rules, routines)
+  // The claims hold whichever routines are chosen to go first.
+  goes_first = precedence.survivors(rules, routines.map(needs_of))
   var admissions = Admissions { rules, candidates: routines.map(routine => Candidate { routine }) }
   for index in 0..routines.size {
     if goes_first[index] { admissions.decide(index) }
   }
 
-  // The rest may still fit, in places that were reserved for a routine that has been refused.
   for index in 0..routines.size {
     invariant every done in 0..index { admissions.candidates[done].verdict is not :waiting }
 

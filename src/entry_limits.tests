@@ -109,6 +109,13 @@ test "an entry that was over a limit already doesn't upset the coach's order" {
     == [none, :dancer("Cy"), none, :dancer("Eve")]
 }
 
+test "the reason is the place that a routine lost, and not one that its withdrawal freed" {
+  // A can't have Eve. Only because of that does B get Ann.
+  changes: List<Change> = [swaps("Bea", "Eve"), swaps("Di", "Ann")]
+  expect limits_hit(limited(per_dancer: 1), ["Ann Bea", "Di", "Eve"], changes)
+    == [:dancer("Eve"), none, none]
+}
+
 test "entries that were over a limit already are reported, unless the changes mend that" {
   expect limits_hit(limited(solos: 1), ["Di", "Di"], []) == [none, :dancer_in_size("Di", "Solo")]
   expect limits_hit(limited(solos: 1), ["Di", "Di"], [swaps("Di", "Fay", "A")]) == [none, none]

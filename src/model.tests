@@ -456,7 +456,7 @@ fn tangled_case(seed: u32) -> Case {
 
 // A place that too many routines need, and those of them with a better right than this one. Those
 // that paid for it come first, and otherwise it goes by the coach's order.
-data Wait { allowed: Size, ahead: List<Int> }
+data Wait { place: Text, allowed: Size, ahead: List<Int> }
 
 // Returns each routine's waits.
 fn Case.waits(self) -> List<List<Wait>> {
@@ -468,7 +468,7 @@ fn Case.waits(self) -> List<List<Wait>> {
     ahead = indexes.filter(
       other => needed[other].has(place) and (not paid_for[other].has(place), other) < rank
     )
-    if ahead.size >= allowed { Wait { allowed, ahead } } else { none }
+    if ahead.size >= allowed { Wait { place, allowed, ahead } } else { none }
   }))
 }
 
@@ -498,6 +498,24 @@ test "outside a ring, a routine only gives way to survivors with a better right"
     if routine.after is :withdrawn(:over_limit(_, _)) and not is_in_ring(waits, index) {
       expect waits[index].any(wait => wait.is_lost(routines))
     }
+  }
+}
+
+test "a routine that lost a place to a better right is given that as its reason" (
+  world: World,
+  seed: u32,
+) {
+  case = each(world.case(), crowded_case(seed), tangled_case(seed))
+  routines = case.amended().routines
+  for index, waits in case.waits() {
+    :withdrawn(:over_limit(limit, _)) = routines[index].after else continue
+    named = match limit {
+      :dancer(name) | :division(name) => name
+      :dancer_in_size(name, size) => "{name} in {size}"
+    }
+
+    lost = waits.filter(wait => wait.is_lost(routines)).map(wait => wait.place)
+    expect lost.is_empty() or lost.has(named)
   }
 }
 

@@ -22,7 +22,7 @@
 - Only the net effect of a request counts. Changes that cancel out cost nothing, and leave the entry as it was, even in the order of its cast.
 - One bad change refuses the whole request, and so does a substitute after their deadline. A dancer can leave at any time.
 - An entry that didn't qualify as it was paid for, or was over a limit already, is withdrawn too, unless the changes mend it.
-- If several of a withdrawn routine's limits are full, its reason names just one of them.
+- If several of a withdrawn routine's limits are full, its reason names just one of them: a place that it lost to routines with a better right, and not one that its own withdrawal freed. Only the loser of a ring may have no such place, and then it names any that's full.
 - The refund percentage applies to each routine's overpayment on its own, and the refund is rounded down to the cent.
 - The change fee is charged once for each routine that goes on with a different cast, and never for a withdrawal.
 - The old cast is taken to have paid equally, and the new cast shares the new fee and the change fee equally. Odd cents go to those listed first.

@@ -157,13 +157,15 @@ type Admissions { rules: Rules, candidates: List<Candidate>, taken: Tally = Tall
     }
   }
 
-// Gives a waiting routine its places, or refuses it if one of its limits is full.
-fn Admissions.decide(edit self, index: Int) {
+// Gives a waiting routine its places, or refuses it if one of its limits is full. The reason is one
+// of `lost` if possible, since its other places may only be taken because it's withdrawn.
+fn Admissions.decide(edit self, index: Int, lost: Set<Limit>) {
   if @candidates[index].verdict is not :waiting { return }
 
   routine = @candidates[index].routine
   needed = places(routine.cast, routine.after)
-  if @taken.first_full(@rules, needed) is some((limit, allowed)) {
+  full = @taken.first_full(@rules, needed.intersection(lost)) else @taken.first_full(@rules, needed)
+  if full is some((limit, allowed)) {
     @candidates[index].verdict = :refused(limit, allowed)
   } else {
     @taken.add(needed)
@@ -206,17 +208,17 @@ pub fn enforce(rules: Rules, routines: [Routine]) -> List<Routine> {
     }
   }
 
-  // The claims hold whichever routines are chosen to go first.
-  goes_first = precedence.survivors(rules, routines.map(needs_of))
+  // The claims hold whatever the rulings are.
+  rulings = precedence.rulings_for(rules, routines.map(needs_of))
   var admissions = Admissions { rules, candidates: routines.map(routine => Candidate { routine }) }
   for index in 0..routines.size {
-    if goes_first[index] { admissions.decide(index) }
+    if rulings[index].goes_on { admissions.decide(index, rulings[index].lost) }
   }
 
   for index in 0..routines.size {
     invariant every done in 0..index { admissions.candidates[done].verdict is not :waiting }
 
-    admissions.decide(index)
+    admissions.decide(index, rulings[index].lost)
   }
 
   admissions.outcomes()

@@ -63,7 +63,7 @@ test "a place that's held for a routine that can't go on doesn't upset the coach
     swaps("Gus", "Eve"),
   ]
   expect limits_hit(limited(per_dancer: 1), ["Ann Bea", "Di", "Fay Gus", "Eve"], changes)
-    == [none, :dancer("Cy"), :dancer("Fay"), none]
+    == [none, :dancer("Cy"), :dancer("Eve"), none]
 }
 
 test "a freed place can settle another routine, which frees a place in turn" {
@@ -79,7 +79,7 @@ test "a freed place can settle another routine, which frees a place in turn" {
     swaps("Di", "Cy"),
   ]
   expect limits_hit(limited(per_dancer: 1), casts, changes)
-    == [none, :dancer("Fay"), none, :dancer("Kit"), none, :dancer("Cy")]
+    == [none, :dancer("Eve"), none, :dancer("Ida"), none, :dancer("Cy")]
 }
 
 test "of routines that want each other's places, the one listed first goes on" {

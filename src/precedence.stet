@@ -9,6 +9,9 @@ import ./organizer { Limit, Rules }
 // A routine needs a place under this limit.
 pub data Need { limit: Limit, is_paid_for: Bool }
 
+// `lost` has the limits whose places all went to routines that were ahead of this one.
+pub data Ruling { goes_on: Bool, lost: Set<Limit> = Set() }
+
 // A routine is known by its index in the coach's order. Only the limits that are short of places
 // are kept.
 type Contest { needs: List<List<Need>>, places_left: Map<Limit, Int> }
@@ -31,6 +34,8 @@ fn Contest.new(rules: Rules, take needs: List<List<Need>>) -> Contest {
 
 data Queue { paid: List<Int> = [], asking: List<Int> = [] }
 
+fn Queue.in_order(self) -> List<Int> { @paid + @asking }
+
 // `routines` must be in the coach's order.
 fn Contest.queues(self, routines: [Int]) -> Map<Limit, Queue> {
   var queues = Map<Limit, Queue>()
@@ -50,7 +55,7 @@ fn Contest.groups(self, routines: [Int], queues: Map<Limit, Queue>) -> List<List
   for limit, queue in queues {
     // A routine that has a place whatever happens waits for nobody. The others wait for all those
     // ahead, and only the first of them needs to name them all.
-    line = queue.paid + queue.asking
+    line = queue.in_order()
     first_unsure = @places_left[limit]
     for position in first_unsure..line.size {
       from = if position == first_unsure { 0 } else { position - 1 }
@@ -69,21 +74,18 @@ fn Contest.winner(self, group: [Int], queues: Map<Limit, Queue>) -> Int {
   })) else group[0]
 }
 
-// Says which routines go on, given each one's needs.
-pub fn survivors(rules: Rules, take needs: List<List<Need>>) -> List<Bool> {
-  var survives = List.filled(needs.size, false)
-  var unsettled: List<List<Int>> = [List.filled_by(needs.size, routine => routine)]
-  var contest = Contest(rules, needs)
+// Gives out the places, and says which routines go on.
+fn Contest.survivors(take self, all_routines: List<Int>) -> List<Bool> {
+  var survives = List.filled(all_routines.size, false)
+  var unsettled: List<List<Int>> = [all_routines]
   while unsettled.pop() is some(group) {
-    hopeful = group.filter(
-      routine => contest.needs[routine].all(need => contest.places_left[need.limit] > 0)
-    )
-    queues = contest.queues(hopeful)
-    parts = contest.groups(hopeful, queues)
+    hopeful = group.filter(routine => @needs[routine].all(need => @places_left[need.limit] > 0))
+    queues = @queues(hopeful)
+    parts = @groups(hopeful, queues)
     if parts.size == 1 {
-      winner = contest.winner(hopeful, queues)
+      winner = @winner(hopeful, queues)
       survives[winner] = true
-      for need in contest.needs[winner] { contest.places_left[need.limit] -= 1 }
+      for need in @needs[winner] { @places_left[need.limit] -= 1 }
       unsettled.push(hopeful.filter(routine => routine != winner))
     } else {
       unsettled.append(parts.reversed())
@@ -91,4 +93,20 @@ pub fn survivors(rules: Rules, take needs: List<List<Need>>) -> List<Bool> {
   }
 
   survives
+}
+
+// Rules on each routine, given its needs.
+pub fn rulings_for(rules: Rules, take needs: List<List<Need>>) -> List<Ruling> {
+  all_routines = List.filled_by(needs.size, routine => routine)
+  contest = Contest(rules, needs)
+  var rulings = (copy contest).survivors(all_routines).map(goes_on => Ruling { goes_on })
+  for limit, queue in contest.queues(all_routines) {
+    var places_left = contest.places_left[limit]
+    for routine in queue.in_order() {
+      if places_left == 0 { rulings[routine].lost.add(limit) }
+      if rulings[routine].goes_on { places_left -= 1 }
+    }
+  }
+
+  rulings
 }

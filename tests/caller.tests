@@ -1,0 +1,17 @@
+// These tests import the library by name, so they see only what another project would.
+import dance_entries { Leave, Request, Rules, Team, amend }
+import json
+import time { Date }
+
+const rules_file: Str = embed "../example/rules.json"
+const team_file: Str = embed "../example/team.json"
+
+test "another project can work out the cost of an injury" {
+  request = Request {
+    submitted: Date { year: 2027, month: 1, day: 8 },
+    changes: [:leave(Leave { dancer: "Ava" })],
+  }
+
+  amendment = amend(json.decode<Rules>(rules_file), json.decode<Team>(team_file), request)
+  expect amendment.team_adjustment == -25 and amendment.families["Lee"] == -45
+}

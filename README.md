@@ -4,8 +4,8 @@ A library, and a small command, for a coach whose dancers leave or swap after th
 
 ## The command
 
-    stet build
-    tmp/main example/rules.json example/team.json example/changes.json
+    stet build src/dance-entries/main.stet -o tmp/dance-entries
+    tmp/dance-entries example/rules.json example/team.json example/changes.json
 
 That prints [example/report.txt](example/report.txt), where one injury turns a Teen large group into a Junior small one, ends a duet, and costs an untouched routine its award. Add `--json` for the whole result as JSON. Its `entries` can replace the team's, ready for the next dropout.
 
@@ -30,14 +30,11 @@ The **changes** have the date when they're `submitted`, and a list of `changes`,
 
 ## The library
 
-Call `amend`, in src/amendments.stet, which uses no files and no clock. Its arguments are plain records with the fields above. From another module in src/:
+In your own project, run `stet add DIR studio/dance_entries`, where DIR is this folder. Then call `amend`, which uses no files and no clock. Its arguments are plain records with the fields above, and dance_entries.stet lists their types.
 
 ```stet
+import studio/dance_entries { Leave, Request, Rules, Team, amend }
 import time { Date }
-import ./amendments { Request, amend }
-import ./organizer { Rules }
-import ./roster { Leave }
-import ./teams { Team }
 
 pub fn print_cost_of_injury(rules: Rules, team: Team, dancer: Text, today: Date) {
   request = Request { submitted: today, changes: [:leave(Leave { dancer })] }

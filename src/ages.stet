@@ -32,7 +32,7 @@ proof fn length_of_year(year: time.Year, born: Date) {
 }
 
 // Returns a dancer's age in ticks.
-pub fn AgeRule.age(self, born: Date) -> Int {
+internal fn AgeRule.age(self, born: Date) -> Int {
   require born <= @on
 
   // A dancer turns a year older on their birthday, and on no other day.
@@ -78,7 +78,7 @@ pub spec fn rounds_to(rounding: Rounding, total: Int, count: Int, years: Int) ->
 }
 
 // Returns the rounded average age, in years, of dancers with these dates of birth.
-pub fn AgeRule.average(self, births: [Date]) -> Int {
+internal fn AgeRule.average(self, births: [Date]) -> Int {
   require not births.is_empty()
   claim rounds_to(@rounding, births.sum(born => @age(born)), births.size, result)
 

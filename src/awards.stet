@@ -65,7 +65,7 @@ pub spec fn lists_every_loss(lost: [LostAward], rules: Rules, routines: [Routine
   }
 }
 
-pub spec fn LostAward.is_true(self, rules: Rules, routines: [Routine]) -> Bool {
+internal spec fn LostAward.is_true(self, rules: Rules, routines: [Routine]) -> Bool {
   rules.awards.get(@award) is some(award) and any routine in routines {
     routine.entry.title == @title
       and has_lost(award, routine, routines)

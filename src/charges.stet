@@ -24,7 +24,7 @@ pub spec fn list_price(rules: Rules, routine: Routine) -> Int {
 }
 
 // Every figure is what the price list and the terms make it. The refund is rounded down.
-pub spec fn Charge.is_right(self, rules: Rules, terms: Terms, routine: Routine) -> Bool {
+internal spec fn Charge.is_right(self, rules: Rules, terms: Terms, routine: Routine) -> Bool {
   due = list_price(rules, routine) - routine.entry.paid.units
   change_fee = if routine.after is :withdrawn(_) { 0 } else { terms.change_fee.units }
   settled = if due >= 0 { due } else { -((-due * terms.refund_percent) / 100) }
@@ -36,7 +36,7 @@ pub spec fn Charge.is_right(self, rules: Rules, terms: Terms, routine: Routine) 
 }
 
 // The team never gets back more than it paid, and a withdrawal never costs it more.
-pub spec fn Charge.does_no_harm(self, routine: Routine) -> Bool {
+internal spec fn Charge.does_no_harm(self, routine: Routine) -> Bool {
   @adjustment >= -routine.entry.paid and (routine.after is :qualifies(_) or @adjustment <= 0)
 }
 

@@ -164,7 +164,7 @@ pub proof fn fair_shares_harm_nobody(shares: [Share], routine: Routine, charge: 
   claim harm_nobody(shares, routine)
 }
 
-pub spec fn Share.is_on_own_bill(self, team: Team) -> Bool {
+internal spec fn Share.is_on_own_bill(self, team: Team) -> Bool {
   team.dancers.get(@dancer) is some(dancer) and @family == dancer.family
 }
 

@@ -8,12 +8,12 @@ import ./money { Amount }
 // The whole numbers from `min` to `max`, including both. Without a `max` there's no upper end.
 pub data Span { min: Size = 0, max: Size? = none } where min <= (max else min), "min is above max"
 
-pub fn Span.has(self, number: Int) -> Bool { @min <= number and number <= (@max else number) }
+internal fn Span.has(self, number: Int) -> Bool { @min <= number and number <= (@max else number) }
 
 fn Span.overlaps(self, other: Span) -> Bool { @has(other.min) or other.has(@min) }
 
 // The claims use these two, and not the code's tests above, so that a slip there can't hide.
-pub spec fn Span.covers(self, number: Int) -> Bool {
+internal spec fn Span.covers(self, number: Int) -> Bool {
   not (number < @min or (@max is some(highest) and number > highest))
 }
 
@@ -65,7 +65,7 @@ RulesError is Shown {
 }
 
 // No number of dancers is in two sizes, and no age is in two divisions. Gaps are allowed.
-pub spec fn Rules.is_unambiguous(self) -> Bool {
+internal spec fn Rules.is_unambiguous(self) -> Bool {
   sizes_are_apart = every name, size in @sizes {
     every other_name, other in @sizes {
       name == other_name or size.dancers.is_apart_from(other.dancers)
@@ -81,7 +81,7 @@ pub spec fn Rules.is_unambiguous(self) -> Bool {
   sizes_are_apart and divisions_are_apart
 }
 
-pub fn Rules.validate(self) {
+internal fn Rules.validate(self) {
   @refuse_overlaps()
 
   // With a misspelled name, nothing would be eligible, and so no loss would ever be noticed.
@@ -125,7 +125,7 @@ fn Rules.refuse_overlaps(self) {
 pub type Limit = dancer(Text) | dancer_in_size(dancer: Text, size: Text) | division(Text)
 
 // Returns none if any number is allowed.
-pub fn Rules.max_entries(self, limit: Limit) -> Size? {
+internal fn Rules.max_entries(self, limit: Limit) -> Size? {
   match limit {
     :dancer(_) => @max_entries_per_dancer
     :dancer_in_size(_, size) => (try @sizes.get(size)).max_entries_per_dancer
@@ -162,7 +162,7 @@ fn Rules.division_for(self, age: Int) -> Text? {
 }
 
 // Dancers with these dates of birth fit this category's size and division, and no others.
-pub spec fn Rules.fits_only(self, births: [Date], category: Category) -> Bool {
+internal spec fn Rules.fits_only(self, births: [Date], category: Category) -> Bool {
   births.size > 0
     and category.age == @age.average(births)
     and @sizes.has(category.size)
@@ -174,7 +174,7 @@ pub spec fn Rules.fits_only(self, births: [Date], category: Category) -> Bool {
 }
 
 // The reason is true of dancers with these dates of birth.
-pub spec fn Rules.rules_out(self, births: [Date], reason: Reason) -> Bool {
+internal spec fn Rules.rules_out(self, births: [Date], reason: Reason) -> Bool {
   match reason {
     :over_limit(_, _) => false  // That depends on the other routines, and not on these dancers.
     :no_dancers => births.size == 0
@@ -187,7 +187,7 @@ pub spec fn Rules.rules_out(self, births: [Date], reason: Reason) -> Bool {
 }
 
 // The standing is right for dancers with these dates of birth, leaving aside the limits on entries.
-pub spec fn Rules.gives(self, births: [Date], standing: Standing) -> Bool {
+internal spec fn Rules.gives(self, births: [Date], standing: Standing) -> Bool {
   match standing {
     :qualifies(category) => @fits_only(births, category)
     :withdrawn(reason) => @rules_out(births, reason)
@@ -195,7 +195,7 @@ pub spec fn Rules.gives(self, births: [Date], standing: Standing) -> Bool {
 }
 
 // Classifies a routine whose dancers have these dates of birth.
-pub fn Rules.classify(self, births: [Date]) -> Standing {
+internal fn Rules.classify(self, births: [Date]) -> Standing {
   proved require @is_unambiguous()
   claim @gives(births, result)
 

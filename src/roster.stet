@@ -31,7 +31,7 @@ ChangeError is Shown {
   }
 }
 
-pub spec fn Change.is_for(self, title: Text) -> Bool {
+internal spec fn Change.is_for(self, title: Text) -> Bool {
   routine = match self {
     :leave(leave) => leave.routine
     :swap(swap) => swap.routine
@@ -40,7 +40,7 @@ pub spec fn Change.is_for(self, title: Text) -> Bool {
   routine is none or routine == title
 }
 
-pub spec fn Change.takes_out(self, name: Text, title: Text) -> Bool {
+internal spec fn Change.takes_out(self, name: Text, title: Text) -> Bool {
   @is_for(title)
     and name == match self {
       :leave(leave) => leave.dancer
@@ -48,7 +48,7 @@ pub spec fn Change.takes_out(self, name: Text, title: Text) -> Bool {
     }
 }
 
-pub spec fn Change.brings_in(self, name: Text, title: Text) -> Bool {
+internal spec fn Change.brings_in(self, name: Text, title: Text) -> Bool {
   @is_for(title) and self is :swap(swap) and name == swap.substitute
 }
 

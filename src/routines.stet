@@ -30,7 +30,7 @@ pub fn reclassify(rules: Rules, team: Team, casts: [List<Text>]) -> List<Routine
 // Returns the dancers who paid for this routine and are no longer in it.
 pub fn Routine.leavers(self) -> List<Text> { names_not_in(@entry.cast, @cast) }
 
-pub spec fn Routine.has_no_substitute(self) -> Bool {
+internal spec fn Routine.has_no_substitute(self) -> Bool {
   every name in @cast { @entry.cast.has(name) }
 }
 
@@ -42,7 +42,7 @@ pub fn Routine.joiners(self) -> List<Text> {
 }
 
 // The routine goes on with just the dancers who paid for it.
-pub spec fn Routine.is_unchanged(self) -> Bool {
+internal spec fn Routine.is_unchanged(self) -> Bool {
   @after is :qualifies(_)
     and @has_no_substitute()
     and (every name in @entry.cast { @cast.has(name) })

@@ -33,15 +33,17 @@ TeamError is Shown {
   }
 }
 
-pub spec fn Team.has_distinct_titles(self) -> Bool { @entries.all_distinct(entry => entry.title) }
+internal spec fn Team.has_distinct_titles(self) -> Bool {
+  @entries.all_distinct(entry => entry.title)
+}
 
 // Everyone in the cast is on the team and is listed once, so its size is its number of dancers.
-pub spec fn Team.can_field(self, cast: [Text]) -> Bool {
+internal spec fn Team.can_field(self, cast: [Text]) -> Bool {
   cast.all_distinct(name => name) and every name in cast { @dancers.has(name) }
 }
 
 // `age_date` is the day on which the organizer takes ages.
-pub fn Team.validate(self, age_date: Date) {
+internal fn Team.validate(self, age_date: Date) {
   claim succeeds
     == (@has_distinct_titles()
       and (every _, dancer in @dancers { dancer.born <= age_date })
@@ -71,7 +73,7 @@ pub fn Team.validate(self, age_date: Date) {
 }
 
 // Returns the dates of birth of these dancers, who must be on the team.
-pub fn Team.births(self, cast: [Text]) -> List<Date> {
+internal fn Team.births(self, cast: [Text]) -> List<Date> {
   claim result.size == cast.size
   claim every index, name in cast { result[index] == @dancers[name].born }
 

@@ -5,6 +5,7 @@ import os
 import random
 import subprocess
 import sys
+import tempfile
 from collections import Counter
 from decimal import Decimal
 
@@ -34,11 +35,13 @@ inputs = {
     "team.json": {"dancers": dancers, "entries": entries},
     "changes.json": {"submitted": "2027-01-20", "changes": changes},
 }
-for name, value in inputs.items():
-    with open(name, "w") as file:
-        json.dump(value, file)
+with tempfile.TemporaryDirectory() as scratch:
+    for name, value in inputs.items():
+        with open(os.path.join(scratch, name), "w") as file:
+            json.dump(value, file)
 
-output = subprocess.check_output([os.environ["PROGRAM"], *inputs, "--json"])
+    output = subprocess.check_output([os.environ["PROGRAM"], *inputs, "--json"], cwd=scratch)
+
 amendment = json.loads(output, parse_float=Decimal)
 assert len(amendment["routines"]) == len(entries)
 assert 0 < len(amendment["entries"]) < len(entries)

@@ -13,7 +13,8 @@ cd caller
 stet add "$library" studio/dance_entries
 
 for file in main.stet report.stet; do
-  sed 's|^import dance_entries|import studio/dance_entries|' "$library/src/$file" > "src/$file"
+  sed 's|^import dance_entries|import studio/dance_entries|' \
+    "$library/src/dance-entries/$file" > "src/$file"
 done
 
 stet needs --fix

@@ -1,10 +1,10 @@
 // These tests run the real main on a simulated machine, with the files in example/.
 import server/scenarios { CommandResult, read_file, run_command, write_file }
 
-const rules_file: Str = embed "../example/rules.json"
-const team_file: Str = embed "../example/team.json"
-const changes_file: Str = embed "../example/changes.json"
-const example_report: Str = embed "../example/report.txt"
+const rules_file: Str = embed "../../example/rules.json"
+const team_file: Str = embed "../../example/team.json"
+const changes_file: Str = embed "../../example/changes.json"
+const example_report: Str = embed "../../example/report.txt"
 
 fn with_example(scene: fn()) {
   scenarios.run(
@@ -36,7 +36,7 @@ test "the example's report" with scenarios {
 }
 
 test "the JSON output has the whole amendment" with scenarios {
-  expected = amendments.amend(
+  expected = dance_entries.amend(
     json.decode<Rules>(rules_file),
     json.decode<Team>(team_file),
     json.decode<Request>(changes_file),

@@ -2,13 +2,11 @@
 //
 // Reads three JSON files, passes them to the library, and prints the amendment.
 import cli
+import dance_entries { Amendment, Request, Rules, Team }
 import io
 import json { Json }
 import system
-import ./amendments { Amendment, Request }
-import ./organizer { Rules }
 import ./report
-import ./teams { Team }
 
 // Reclassifies a team's paid routines after dancers leave or swap.
 data Options {
@@ -32,7 +30,7 @@ fn amend_files(options: Options) -> Amendment {
   rules = load<Rules>(options.rules, "rules")
   team = load<Team>(options.team, "team")
   request = load<Request>(options.changes, "changes")
-  amendments.amend(rules, team, request) catch e { fail Failure.refused("{e}") }
+  dance_entries.amend(rules, team, request) catch e { fail Failure.refused("{e}") }
 }
 
 fn report_error(exit_code: u8, message: Str) -> u8 {

@@ -1,12 +1,7 @@
 // Writes an amendment for a coach to read.
+import dance_entries { Amendment, Category, Charge, Limit, LostAward, Money, Reason, Routine }
 import printf
 import unicode
-import ./amendments { Amendment }
-import ./awards { LostAward }
-import ./charges { Charge }
-import ./money { Money }
-import ./organizer { Category, Limit, Reason }
-import ./routines { Routine }
 
 pub fn render(amendment: Amendment) -> Text {
   affected = amendment.routines.filter(routine => routine.is_affected())

@@ -1,0 +1,71 @@
+// Reclassifies a team's paid routines when dancers leave or swap, and works out the changed fees
+// and lost eligibility. The one call is `amend`.
+pub module
+
+import ./src/ages
+import ./src/amendments
+import ./src/awards
+import ./src/charges
+import ./src/deadlines
+import ./src/families
+import ./src/money
+import ./src/organizer
+import ./src/roster
+import ./src/routines
+import ./src/teams
+
+// Money.
+pub type Money = money.Money
+pub type Amount = money.Amount
+pub type Percent = money.Percent
+
+// The organizer's rules.
+pub type Rules = organizer.Rules
+pub type AgeRule = ages.AgeRule
+pub type Basis = ages.Basis
+pub type Rounding = ages.Rounding
+pub type Span = organizer.Span
+pub type SizeCategory = organizer.SizeCategory
+pub type Fee = organizer.Fee
+pub type Division = organizer.Division
+pub type Deadline = deadlines.Deadline
+pub type Award = organizer.Award
+
+// The team and its changes.
+pub type Team = teams.Team
+pub type Dancer = teams.Dancer
+pub type Entry = teams.Entry
+pub type Request = amendments.Request
+pub type Change = roster.Change
+pub type Leave = roster.Leave
+pub type Swap = roster.Swap
+
+// The result.
+pub type Amendment = amendments.Amendment
+pub type Routine = routines.Routine
+pub type Standing = organizer.Standing
+pub type Category = organizer.Category
+pub type Reason = organizer.Reason
+pub type Limit = organizer.Limit
+pub type LostAward = awards.LostAward
+pub type Shortfall = awards.Shortfall
+pub type Charge = charges.Charge
+pub type Share = families.Share
+pub type Balances = families.Balances
+
+// What `amend` fails with.
+pub type RulesError = organizer.RulesError
+pub type TeamError = teams.TeamError
+pub type ChangeError = roster.ChangeError
+pub type Mistake = roster.Mistake
+pub type LateSubstitute = amendments.LateSubstitute
+pub type TooLarge = money.TooLarge
+
+// Works out what the roster changes do to the team's paid entries. What's proved of the result is
+// in src/amendments.stet.
+pub fn amend(rules: Rules, team: Team, request: Request) -> Amendment
+    fails RulesError | TeamError | ChangeError | LateSubstitute | TooLarge {
+  claim same as amendments.amend
+
+  amendments.amend(rules, team, request)
+}

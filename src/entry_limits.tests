@@ -109,6 +109,13 @@ test "an entry that was over a limit already doesn't upset the coach's order" {
     == [none, :dancer("Cy"), none, :dancer("Eve")]
 }
 
+test "a ring is broken without taking a paid place, if it can be" {
+  // B and C both paid for Cy. If A won its ring with B, then C would lose Cy without changing.
+  changes: List<Change> = [swaps("Bea", "Cy"), swaps("Di", "Ann")]
+  expect limits_hit(limited(per_dancer: 1), ["Ann Bea", "Cy Di", "Cy"], changes)
+    == [:dancer("Cy"), :dancer("Cy"), none]
+}
+
 test "the reason is the place that a routine lost, and not one that its withdrawal freed" {
   // A can't have Eve. Only because of that does B get Ann.
   changes: List<Change> = [swaps("Bea", "Eve"), swaps("Di", "Ann")]

@@ -373,7 +373,7 @@ test "a place goes to those who paid for it, and then in the coach's order" (
   world: World,
   seed: u32,
 ) {
-  case = each(world.case(), crowded_case(seed))
+  case = each(world.case(), crowded_case(seed), tangled_case(seed))
   if case.breaks_a_limit(case.as_paid()) { return }
 
   // A routine is settled once its rivals are. Those that wait for each other in a ring never are.
@@ -397,7 +397,7 @@ test "even in a ring, a routine only gives way for asking for a new place" (
   world: World,
   seed: u32,
 ) {
-  case = each(world.case(), crowded_case(seed))
+  case = each(world.case(), crowded_case(seed), tangled_case(seed))
   if case.breaks_a_limit(case.as_paid()) { return }
 
   routines = case.amended().routines

@@ -62,6 +62,34 @@ test "bad input is refused, with what's wrong" with scenarios {
   })
 }
 
+test "a mistake in the rules or the team is named" with scenarios {
+  with_example(() => {
+    expect run_edited("rules", `"min": 6`, `"min": 5`)
+      == refusal("the sizes Small Group and Large Group overlap")
+    expect run_edited("rules", `["Large Group"]`, `["Line"]`)
+      == refusal("the award Top Large Group names Line, which isn't a size")
+    expect run_edited("rules", `["Teen"]`, `["Mini"]`)
+      == refusal("the award Teen Team Cup names Mini, which isn't a division")
+    expect run_edited("rules", "55", "92233720368547758")
+      == refusal("the amounts are too large to add up")
+    expect run_edited("team", "2016-05-14", "2027-01-02")
+      == refusal("Ava was born after 2027-01-01, when ages are taken")
+    expect run_edited("team", "Neon", "Echo") == refusal("two entries are called Echo")
+    expect run_edited("team", `["Dev"]`, "[]") == refusal("Wren has no dancers")
+    expect run_edited("team", `["Dev"]`, `["Dev", "Dev"]`) == refusal("Wren lists Dev twice")
+  })
+}
+
+test "a mistake in a change is named" with scenarios {
+  with_example(() => {
+    expect run_edited("changes", "Zoe", "Zed") == refusal("change 1: Zed isn't on the team")
+    expect run_edited("changes", "Tides", "Lark")
+      == refusal("change 1: there's no entry called Lark")
+    expect run_edited("changes", "Tides", "Wren") == refusal("change 1: Mia isn't in Wren")
+    expect run_edited("changes", `"Tides"`, "null") == refusal("change 2: Mia isn't in any routine")
+  })
+}
+
 test "a title can't send control characters to the terminal" with scenarios {
   with_example(() => {
     outcome = run_edited("team", "Storm", `\u001b[2J`)
@@ -79,6 +107,17 @@ test "the report says why a routine is withdrawn" with scenarios {
       .contains("Wren: the team would be over the limit of 2 entries in Teen\n")
     expect run_edited("rules", `_dancer": 4`, `_dancer": 2`).stdout
       .contains("Neon: Bea would be over the limit of 2 entries\n")
+  })
+}
+
+test "the report's lines that the example doesn't show" with scenarios {
+  with_example(() => {
+    expect run_edited("changes", `"Mia"}`, `"Dev"}`).stdout.contains("Wren: no dancers are left\n")
+    expect run_edited("rules", `"min": 6`, `"min": 7`).stdout
+      .contains("didn't qualify as paid for: no size category takes 6 dancers\n")
+    expect run_edited("rules", `"sizes": ["Large Group"]`, `"min_dancers": 6`).stdout
+      .contains("Storm, for Top Large Group: it has fewer than 6 dancers\n")
+    expect run_edited("changes", "Zoe", "Ava").stdout.contains("Silva owes nothing\n")
   })
 }
 

@@ -60,7 +60,9 @@ For every result that `amend` returns:
 - **Dancers.** Nobody gets back more than they paid for a routine, or is charged for one that they left, that was withdrawn or that didn't change. Each dancer owes their equal part of the new fee and the change fee, less their part of what was paid, to the cent. A forfeit only comes out of refunds. What a dancer paid is taken to be an equal part of the entry's `paid`.
 - **Families.** Each family's adjustment is the sum of its own dancers' shares. The families add up to the team's adjustment, which is the sum of the charges.
 
-The proofs are about one call that returns a result. They stop at `amend`, so they don't cover reading the files or printing the report.
+Three kinds of refusal are proved to have a cause. Rules are refused just if their categories overlap or an award names one that doesn't exist. A team is refused only for a repeated title, a birth after the age date, or a cast that's empty or has a stranger or a dancer twice. A substitute is refused as late only if someone does join after the deadline.
+
+The proofs are about one call, and don't rule out a panic or a call that never ends. They stop at `amend`, so they don't cover reading the files or printing the report.
 
 ## What's only tested
 

@@ -7,10 +7,10 @@ import ./deadlines
 import ./entry_limits { applies_to, are_within_limits, entry_count }
 import ./families { Balances, Share, by_family, divides_fairly, harm_nobody, owed_by, shares_of }
 import ./money { Money }
-import ./organizer { Limit, Rules }
+import ./organizer { Limit, Rules, RulesError }
 import ./roster { Change, cast_after }
 import ./routines { Routine, reclassify }
-import ./teams { Entry, Team }
+import ./teams { Entry, Team, TeamError }
 
 // Roster changes that are sent to the organizer together.
 pub data Request { submitted: Date, changes: List<Change> }
@@ -144,6 +144,16 @@ pub fn amend(rules: Rules, team: Team, request: Request) -> Amendment {
   }
 
   claim if succeeds { result.families.values().sum() == result.team_adjustment }
+
+  // Sound rules and teams aren't refused, and nor is a substitute who is in time.
+  claim (fails RulesError(_)) == not rules.is_sound()
+  claim if fails TeamError(_) { not team.is_sound(rules.age.on) }
+  claim if fails LateSubstitute(_) {
+    rules.deadlines.any(it => it.after < request.submitted and not it.allows_substitutes)
+      and any entry in team.entries {
+        any name in cast_after(entry, request.changes) { not entry.cast.has(name) }
+      }
+  }
 
   rules.validate()
   team.validate(rules.age.on)

@@ -81,7 +81,25 @@ internal spec fn Rules.is_unambiguous(self) -> Bool {
   sizes_are_apart and divisions_are_apart
 }
 
+// The rules are unambiguous, and each award names only sizes and divisions that exist.
+internal spec fn Rules.is_sound(self) -> Bool {
+  @is_unambiguous() and every _, award in @awards {
+    (if award.sizes is some(sizes) {
+      every size in sizes { @sizes.has(size) }
+    } else {
+      true
+    })
+      and (if award.divisions is some(names) {
+        every name in names { @divisions.has(name) }
+      } else {
+        true
+      })
+  }
+}
+
 internal fn Rules.validate(self) {
+  claim succeeds == @is_sound()
+
   @refuse_overlaps()
 
   // With a misspelled name, nothing would be eligible, and so no loss would ever be noticed.

@@ -42,12 +42,15 @@ internal spec fn Team.can_field(self, cast: [Text]) -> Bool {
   cast.all_distinct(name => name) and every name in cast { @dancers.has(name) }
 }
 
+internal spec fn Team.is_sound(self, age_date: Date) -> Bool {
+  @has_distinct_titles()
+    and (every _, dancer in @dancers { dancer.born <= age_date })
+    and (every entry in @entries { entry.cast.size > 0 and @can_field(entry.cast) })
+}
+
 // `age_date` is the day on which the organizer takes ages.
 internal fn Team.validate(self, age_date: Date) {
-  claim succeeds
-    == (@has_distinct_titles()
-      and (every _, dancer in @dancers { dancer.born <= age_date })
-      and (every entry in @entries { entry.cast.size > 0 and @can_field(entry.cast) }))
+  claim succeeds == @is_sound(age_date)
 
   for name, dancer in @dancers {
     if dancer.born > age_date { fail TeamError.born_too_late(name, age_date) }

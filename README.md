@@ -22,9 +22,9 @@ Start from the files in example/. Fields marked ? may be left out, and unknown f
 | `divisions` | By name: a range of `ages`, and the team's `max_entries`? there. |
 | `max_entries_per_dancer`? | Over all sizes. |
 | `deadlines`? | Each applies from the day following its `after`, and sets `refund_percent`?, `change_fee`? or `allows_substitutes`?. The strictest terms that apply win. |
-| `awards`? | By name: the `sizes`?, `divisions`? and `min_dancers`? that a routine needs, and `min_routines`?, how many such routines the team needs. |
+| `awards`? | By name: the `sizes`?, `divisions`? and `min_dancers`? that a routine needs, and `min_routines`?, how many such routines the team needs. To allow any size or division, leave its list out, since an empty list allows none. |
 
-The **team** has `dancers` by name, substitutes included, each with a `family` and the date when they were `born`. Its `entries` each have a `title`, a `cast` and the total `paid`. List the ones that matter most first.
+The **team** has `dancers` by name, substitutes included, each with a `family` and the date when they were `born`. Dancers with the same `family` share a bill, so give unrelated families different names. Its `entries` each have a `title`, a `cast` and the total `paid`. List the ones that matter most first.
 
 The **changes** have the date when they're `submitted`, and a list of `changes`, made in order. Each has a `type` (`leave` or `swap`), a `dancer`, a `substitute` if it's a swap, and a `routine`? if it doesn't apply to all of that dancer's routines.
 
@@ -68,10 +68,12 @@ The proofs are about one call, and don't rule out a panic or a call that never e
 
 - Against plain restatements of the rules, on generated competitions. These vary the organizer's age date, categories, prices, limits, deadlines and awards, and have dropouts from all routines and changes that build on each other. They check:
   - that valid input gets a result, and that a senseless change or a late substitute is refused
-  - which routine gives way at a limit: one that asks for a new place, and then by the coach's order
+  - which routine gives way at a limit: one that asks for a new place, and then by the coach's order, unless it's in a ring (see NOTES.md)
+  - that the limit given as the reason is one where the routine lost its place
   - that a forfeit is divided in proportion to the refunds
   - that nobody gets back more than they paid over several requests in a row
-- By examples: the order among routines that want each other's places, the reasons given for refusing input, the report and the JSON.
-- Through the built program: 5,000 routines with 500 dropouts, which take under a second.
+- By examples: the order among routines that want each other's places, the wording of refusals, the report and the JSON.
+- Through the built program: 5,000 routines with 500 dropouts, which take under a second. The time grows with the square of the number of routines that all wait for each other's places.
+- From another project, which adds the library and builds the command on it.
 
 A `Charge` is also checked at run time, so that its figures add up even when it's read from JSON.

@@ -1,13 +1,7 @@
 # Notes
 
 ## Open questions for the owner
-- **What is an exact age?** Here it's whole years plus the part of a year since the last birthday, on the organizer's date, and only the average is rounded. Many organizers average whole years, so their rules can say that instead.
-- **Which routine gives way at a limit?** Here it's one that newly asks for a place, and among those the one that the coach listed last. It's withdrawn, with the reason, and the coach can reorder the entries and run again.
-- **Which routine wins a ring?** Routines can wait in a ring, each for a place that the next has a better right to, as when two duets each borrow a dancer from the other. Here the first one listed that can go on without a place that another has paid for does so, or if none can, the first of all. So within a ring, a routine can lose a place that it paid for, or lose to one listed later, even where another choice would have avoided that. The alternative is to refuse the request, and have the coach choose.
-- **Who bears what the organizer doesn't refund?** Here it's the dancers who would have had that money back, and not the whole team.
-- **Does a discount survive a change?** Here it doesn't. A routine whose cast changes is priced again by the fees supplied, less what was paid. A team on a special rate should supply that rate.
-- **Should an award that nothing can win be refused?** Here one with `"sizes": []` or `"divisions": []` is accepted, and no loss of it is ever reported. Someone may write that to mean any. The alternative is to refuse it, as a misspelled name is.
-- **Should names be compared more loosely?** Here they're compared exactly as they're written, so "Lee" and "lee " are two families, and all the dancers whose family is blank share one bill. The alternative is to refuse blank names and near matches.
+None.
 
 ## Rules that must always hold
 1. Every surviving routine fits exactly one size category and one age division, by exact ages and the organizer's rounding.
@@ -18,13 +12,18 @@
 6. Every lost eligibility for an overall award is reported, even of a routine that nobody left.
 
 ## Other rules
+- An exact age is whole years plus the part of a year since the last birthday, to the day, on the organizer's date. Only the average is rounded. The organizer may choose whole years instead.
 - A birthday on February 29 falls on March 1 in a common year.
 - Sizes, and divisions, may leave gaps but may not overlap.
 - Only the net effect of a request counts. Changes that cancel out cost nothing, and leave the entry as it was, even in the order of its cast.
 - One bad change refuses the whole request, and so does a substitute after their deadline. A dancer can leave at any time.
+- At a limit, the routine that newly asks for a place gives way, and among those the one that the coach listed last.
+- Routines can wait in a ring, each for a place that the next has a better right to. The request isn't refused. The first one listed that can go on without a place that another has paid for does so, or if none can, the first of all.
 - An entry that didn't qualify as it was paid for, or was over a limit already, is withdrawn too, unless the changes mend it.
 - Eligibility before the changes leaves the limits aside, so an entry that was over a limit already is reported as losing its awards.
 - If several of a withdrawn routine's limits are full, its reason names just one of them: a place that it lost to routines with a better right, and not one that its own withdrawal freed. Only the loser of a ring may have no such place, and then it names any that's full.
+- No discount survives a change. A routine whose cast changes is priced again by the fees supplied, less what was paid.
+- A forfeit comes out of the refunds, so it's borne by the dancers who would have had that money back, and not by the whole team.
 - The refund percentage applies to each routine's overpayment on its own, and the refund is rounded down to the cent.
 - The change fee is charged once for each routine that goes on with a different cast, and never for a withdrawal.
 - The old cast is taken to have paid equally, and the new cast shares the new fee and the change fee equally. Odd cents go to those listed first.

@@ -28,6 +28,14 @@ The **team** has `dancers` by name, substitutes included, each with a `family` a
 
 The **changes** have the date when they're `submitted`, and a list of `changes`, made in order. Each has a `type` (`leave` or `swap`), a `dancer`, a `substitute` if it's a swap, and a `routine`? if it doesn't apply to all of that dancer's routines.
 
+Names are compared exactly, so "Lee" and "lee" are two families.
+
+## When a limit is full
+
+The routine that newly asks for a place gives way, and among those the one that you listed last. It's withdrawn, and the report says why.
+
+Routines can also wait for each other's places, as when two duets each borrow a dancer from the other. **Then one of them may lose a place that it paid for, or lose to a routine that you listed later,** even where another choice would have avoided that. Such a request isn't refused, so read the withdrawals before you send it in. To try for another outcome, reorder the entries or alter the changes, and run it again.
+
 ## The library
 
 In your own project, run `stet add DIR studio/dance_entries`, where DIR is this folder. Then call `amend`, which uses no files and no clock. Its arguments are plain records with the fields above, and dance_entries.stet lists their types.

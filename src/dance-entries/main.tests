@@ -90,6 +90,15 @@ test "a mistake in a change is named" with scenarios {
   })
 }
 
+test "families whose names differ only in case have their own bills" with scenarios {
+  with_example(() => {
+    printed = run_edited("team", `"Mia": {"family": "Lee"`, `"Mia": {"family": "lee"`).stdout
+    expect printed.contains("\n  Lee owes 7.00\n")
+    expect printed.contains("\n  lee gets back 150.00\n")
+    expect printed.ends_with("\nThe team gets back 67.50.\n")
+  })
+}
+
 test "a title can't send control characters to the terminal" with scenarios {
   with_example(() => {
     outcome = run_edited("team", "Storm", `\u001b[2J`)

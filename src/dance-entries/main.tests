@@ -80,6 +80,16 @@ test "a mistake in the rules or the team is named" with scenarios {
   })
 }
 
+test "an award with an empty list is refused" with scenarios {
+  with_example(() => {
+    expect run_edited("rules", `["Teen"]`, `["Teen"], "sizes": []`)
+      == refusal("the award Teen Team Cup has an empty list of sizes; leave it out to allow any")
+    expect run_edited("rules", `["Large Group"]`, `["Large Group"], "divisions": []`) == refusal(
+      "the award Top Large Group has an empty list of divisions; leave it out to allow any"
+    )
+  })
+}
+
 test "a mistake in a change is named" with scenarios {
   with_example(() => {
     expect run_edited("changes", "Zoe", "Zed") == refusal("change 1: Zed isn't on the team")

@@ -96,6 +96,11 @@ pub fn amend(rules: Rules, team: Team, request: Request) -> Amendment {
     every loss in result.lost_awards { loss.is_true(rules, result.routines) }
   }
 
+  // No loss is hidden by a list of sizes or divisions that shuts out every routine.
+  claim if succeeds {
+    every _, award in rules.awards { award.admits_a_category(rules) }
+  }
+
   // Nobody joins a routine once the deadline for substitutes has passed.
   claim if succeeds
       and rules.deadlines.any(it => it.after < request.submitted and not it.allows_substitutes) {

@@ -35,6 +35,20 @@ pub data Award {
   min_routines: Size = 1,  // How many such routines the team needs, for any of them to be eligible.
 }
 
+// Its sizes leave room for one of the organizer's, and so do its divisions.
+internal spec fn Award.admits_a_category(self, rules: Rules) -> Bool {
+  (if @sizes is some(names) {
+    any name in names { rules.sizes.has(name) }
+  } else {
+    true
+  })
+    and (if @divisions is some(names) {
+      any name in names { rules.divisions.has(name) }
+    } else {
+      true
+    })
+}
+
 // Each map is keyed by the organizer's names, such as "Small group" or "Teen".
 pub data Rules {
   age: AgeRule,

@@ -22,7 +22,7 @@ Start from the files in example/. Fields marked ? may be left out, and unknown f
 | `divisions` | By name: a range of `ages`, and the team's `max_entries`? there. |
 | `max_entries_per_dancer`? | Over all sizes. |
 | `deadlines`? | Each applies from the day following its `after`, and sets `refund_percent`?, `change_fee`? or `allows_substitutes`?. The strictest terms that apply win. |
-| `awards`? | By name: the `sizes`?, `divisions`? and `min_dancers`? that a routine needs, and `min_routines`?, how many such routines the team needs. To allow any size or division, leave its list out, since an empty list allows none. |
+| `awards`? | By name: the `sizes`?, `divisions`? and `min_dancers`? that a routine needs, and `min_routines`?, how many such routines the team needs. To allow any size or division, leave its list out. An empty list is refused. |
 
 The **team** has `dancers` by name, substitutes included, each with a `family` and the date when they were `born`. Dancers with the same `family` share a bill, so give unrelated families different names. Its `entries` each have a `title`, a `cast` and the total `paid`. List the ones that matter most first.
 
@@ -68,7 +68,7 @@ For every result that `amend` returns:
 - **Dancers.** Nobody gets back more than they paid for a routine, or is charged for one that they left, that was withdrawn or that didn't change. Each dancer owes their equal part of the new fee and the change fee, less their part of what was paid, to the cent. A forfeit only comes out of refunds. What a dancer paid is taken to be an equal part of the entry's `paid`.
 - **Families.** Each family's adjustment is the sum of its own dancers' shares. The families add up to the team's adjustment, which is the sum of the charges.
 
-Three kinds of refusal are proved to have a cause. Rules are refused just if their categories overlap or an award names one that doesn't exist. A team is refused only for a repeated title, a birth after the age date, or a cast that's empty or has a stranger or a dancer twice. A substitute is refused as late only if someone does join after the deadline.
+Three kinds of refusal are proved to have a cause. Rules are refused just if their categories overlap, or an award has an empty list or names a category that doesn't exist. A team is refused only for a repeated title, a birth after the age date, or a cast that's empty or has a stranger or a dancer twice. A substitute is refused as late only if someone does join after the deadline.
 
 The proofs are about one call, and don't rule out a panic or a call that never ends. They stop at `amend`, so they don't cover reading the files or printing the report.
 

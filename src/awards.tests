@@ -34,3 +34,12 @@ test "an award with a misspelled size or division is refused" {
   expect losses(Award { sizes: ["Lrage"] }, []) fails :unknown_size("Cup", "Lrage")
   expect losses(Award { divisions: ["Tene"] }, []) fails :unknown_division("Cup", "Tene")
 }
+
+test "an award with an empty list is refused, even if nothing changes" {
+  expect losses(Award { sizes: [] }, []) fails :empty_sizes("Cup")
+  expect losses(Award { sizes: ["Large"], divisions: [] }, []) fails :empty_divisions("Cup")
+}
+
+test "any other award that nothing can win is accepted" {
+  expect losses(Award { sizes: ["Solo"], min_dancers: 2 }, [leaves("Ann")]) == []
+}

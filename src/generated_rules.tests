@@ -67,13 +67,15 @@ fn Bands.spans(self, first: Size) -> List<Span> {
   spans
 }
 
-fn chosen(names: [Text], choices: [Bool; 6]) -> List<Text> {
+// An empty list would be refused, so if no name is chosen, the list is left out.
+fn chosen(names: [Text], choices: [Bool; 6]?) -> List<Text>? {
+  is_chosen = try choices
   var kept = List<Text>()
   for position, name in names {
-    if choices[position] { kept.push(name) }
+    if is_chosen[position] { kept.push(name) }
   }
 
-  kept
+  if kept.is_empty() { none } else { kept }
 }
 
 // The sizes cut up the casts of 1 to 6 dancers, and the divisions the ages from 10 to 15.
@@ -112,8 +114,8 @@ pub fn Organizer.rules(self) -> Rules {
 
   for position, sketch in @awards {
     rules.awards["award {position}"] = Award {
-      sizes: sketch.sizes.map(choices => chosen(rules.sizes.keys(), choices)),
-      divisions: sketch.divisions.map(choices => chosen(rules.divisions.keys(), choices)),
+      sizes: chosen(rules.sizes.keys(), sketch.sizes),
+      divisions: chosen(rules.divisions.keys(), sketch.divisions),
       min_dancers: sketch.min_dancers,
       min_routines: sketch.min_routines,
     }

@@ -64,6 +64,8 @@ Rules is Json
 pub type RulesError =
   | sizes_overlap(Text, Text)
   | divisions_overlap(Text, Text)
+  | empty_sizes(award: Text)
+  | empty_divisions(award: Text)
   | unknown_size(award: Text, size: Text)
   | unknown_division(award: Text, division: Text)
 
@@ -72,6 +74,10 @@ RulesError is Shown {
     match self {
       :sizes_overlap(first, second) => "the sizes {first} and {second} overlap"
       :divisions_overlap(first, second) => "the divisions {first} and {second} overlap"
+      :empty_sizes(award) =>
+        "the award {award} has an empty list of sizes; leave it out to allow any"
+      :empty_divisions(award) =>
+        "the award {award} has an empty list of divisions; leave it out to allow any"
       :unknown_size(award, size) => "the award {award} names {size}, which isn't a size"
       :unknown_division(award, name) => "the award {award} names {name}, which isn't a division"
     }
@@ -95,16 +101,16 @@ internal spec fn Rules.is_unambiguous(self) -> Bool {
   sizes_are_apart and divisions_are_apart
 }
 
-// The rules are unambiguous, and each award names only sizes and divisions that exist.
+// The rules are unambiguous, and an award's lists have one name or more, all of which exist.
 internal spec fn Rules.is_sound(self) -> Bool {
   @is_unambiguous() and every _, award in @awards {
     (if award.sizes is some(sizes) {
-      every size in sizes { @sizes.has(size) }
+      sizes.size > 0 and every size in sizes { @sizes.has(size) }
     } else {
       true
     })
       and (if award.divisions is some(names) {
-        every name in names { @divisions.has(name) }
+        names.size > 0 and every name in names { @divisions.has(name) }
       } else {
         true
       })
@@ -116,15 +122,18 @@ internal fn Rules.validate(self) {
 
   @refuse_overlaps()
 
-  // With a misspelled name, nothing would be eligible, and so no loss would ever be noticed.
+  // With an empty list or a misspelled name, nothing would be eligible, and so no loss would ever
+  // be noticed.
   for name, award in @awards {
     if award.sizes is some(sizes) {
+      if sizes.is_empty() { fail RulesError.empty_sizes(name) }
       for size in sizes {
         if not @sizes.has(size) { fail RulesError.unknown_size(name, size) }
       }
     }
 
     if award.divisions is some(divisions) {
+      if divisions.is_empty() { fail RulesError.empty_divisions(name) }
       for division in divisions {
         if not @divisions.has(division) { fail RulesError.unknown_division(name, division) }
       }

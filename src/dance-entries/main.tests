@@ -90,6 +90,22 @@ test "an award with an empty list is refused" with scenarios {
   })
 }
 
+test "of the dancers with a blank family, the first is named" with scenarios {
+  with_example(() => {
+    write_file("team", team_file.replace("Silva", ""))
+    expect run_edited("team", `"Mia": {"family": "Lee"`, `"Mia": {"family": ""`)
+      == refusal("Mia has no family name")
+  })
+}
+
+test "a blank family is refused, even for a dancer who is in no routine" with scenarios {
+  with_example(() => {
+    write_file("changes", `{"submitted": "2027-01-20", "changes": []}`)
+    uma = `"Uma": {"family": " \t", "born": "2014-05-05"}`
+    expect run_edited("team", `"Zoe": {`, uma + `, "Zoe": {`) == refusal("Uma has no family name")
+  })
+}
+
 test "a mistake in a change is named" with scenarios {
   with_example(() => {
     expect run_edited("changes", "Zoe", "Zed") == refusal("change 1: Zed isn't on the team")

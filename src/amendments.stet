@@ -150,6 +150,11 @@ pub fn amend(rules: Rules, team: Team, request: Request) -> Amendment {
 
   claim if succeeds { result.families.values().sum() == result.team_adjustment }
 
+  // Every dancer has a family name, so strangers never share a nameless bill.
+  claim if succeeds {
+    every _, dancer in team.dancers { not dancer.family.is_blank() }
+  }
+
   // Sound rules and teams aren't refused, and nor is a substitute who is in time.
   claim (fails RulesError(_)) == not rules.is_sound()
   claim if fails TeamError(_) { not team.is_sound(rules.age.on) }

@@ -24,7 +24,7 @@ Start from the files in example/. Fields marked ? may be left out, and unknown f
 | `deadlines`? | Each applies from the day following its `after`, and sets `refund_percent`?, `change_fee`? or `allows_substitutes`?. The strictest terms that apply win. |
 | `awards`? | By name: the `sizes`?, `divisions`? and `min_dancers`? that a routine needs, and `min_routines`?, how many such routines the team needs. To allow any size or division, leave its list out. An empty list is refused. |
 
-The **team** has `dancers` by name, substitutes included, each with a `family` and the date when they were `born`. Dancers with the same `family` share a bill, so give unrelated families different names. Its `entries` each have a `title`, a `cast` and the total `paid`. List the ones that matter most first.
+The **team** has `dancers` by name, substitutes included, each with a `family` and the date when they were `born`. Dancers with the same `family` share a bill, so give unrelated families different names. A `family` that's empty or all white space is refused. Its `entries` each have a `title`, a `cast` and the total `paid`. List the ones that matter most first.
 
 The **changes** have the date when they're `submitted`, and a list of `changes`, made in order. Each has a `type` (`leave` or `swap`), a `dancer`, a `substitute` if it's a swap, and a `routine`? if it doesn't apply to all of that dancer's routines.
 
@@ -63,12 +63,12 @@ For every result that `amend` returns:
 - **Categories.** Each survivor fits exactly one size and one division, by its dancers' average age, rounded the organizer's way. The category that a routine had before the changes is right too. An age turns over on the birthday, and an exact one adds the part of the time to the next birthday that has gone by (if that's before the year 10000).
 - **Limits.** No dancer or division is over a limit.
 - **Withdrawals.** Each reason is true: there are no dancers, no size or division fits, or the survivors fill a limit that applies to the routine.
-- **Awards.** A routine is listed just if it lost its eligibility, and with a true reason.
+- **Awards.** No award has an empty list. A routine is listed just if it lost its eligibility, and with a true reason.
 - **Charges.** There's one for each routine that changed or was withdrawn, and no other. Each follows the price list and the strictest terms of the deadlines that have passed. None refunds more than was paid, and a withdrawal never costs extra.
 - **Dancers.** Nobody gets back more than they paid for a routine, or is charged for one that they left, that was withdrawn or that didn't change. Each dancer owes their equal part of the new fee and the change fee, less their part of what was paid, to the cent. A forfeit only comes out of refunds. What a dancer paid is taken to be an equal part of the entry's `paid`.
-- **Families.** Each family's adjustment is the sum of its own dancers' shares. The families add up to the team's adjustment, which is the sum of the charges.
+- **Families.** No dancer's family is blank. Each family's adjustment is the sum of its own dancers' shares. The families add up to the team's adjustment, which is the sum of the charges.
 
-Three kinds of refusal are proved to have a cause. Rules are refused just if their categories overlap, or an award has an empty list or names a category that doesn't exist. A team is refused only for a repeated title, a birth after the age date, or a cast that's empty or has a stranger or a dancer twice. A substitute is refused as late only if someone does join after the deadline.
+Three kinds of refusal are proved to have a cause. Rules are refused just if their categories overlap, or an award has an empty list or names a category that doesn't exist. A team is refused only for a repeated title, a birth after the age date, a blank family, or a cast that's empty or has a stranger or a dancer twice. A substitute is refused as late only if someone does join after the deadline.
 
 The proofs are about one call, and don't rule out a panic or a call that never ends. They stop at `amend`, so they don't cover reading the files or printing the report.
 
@@ -80,7 +80,7 @@ The proofs are about one call, and don't rule out a panic or a call that never e
   - that the limit given as the reason is one where the routine lost its place
   - that a forfeit is divided in proportion to the refunds
   - that nobody gets back more than they paid over several requests in a row
-- By examples: the order among routines that want each other's places, the wording of refusals, the report and the JSON.
+- By examples: the order among routines that want each other's places, that the first dancer with a blank family is the one named, the wording of refusals, the report and the JSON.
 - Through the built program: 5,000 routines with 500 dropouts, which take under a second. The time grows with the square of the number of routines that all wait for each other's places.
 - From another project, which adds the library and builds the command on it.
 

@@ -314,7 +314,10 @@ fn crowded_case(seed: u32) -> Case {
   case.rules.sizes["Solo"].max_entries_per_dancer = 1
   for _, edit division in case.rules.divisions { division.max_entries = 2 + rng.below(6) }
   for number in 0..14 {
-    case.team.dancers["dancer {number}"] = Dancer { family: "", born: born_aged(10 + number % 6) }
+    case.team.dancers["dancer {number}"] = Dancer {
+      family: "family",
+      born: born_aged(10 + number % 6),
+    }
   }
 
   dancers = case.team.dancers.keys()
@@ -444,7 +447,7 @@ fn tangled_case(seed: u32) -> Case {
     }
 
     for name in paid_cast + cast {
-      case.team.dancers[name] = Dancer { family: "", born: born_aged(12) }
+      case.team.dancers[name] = Dancer { family: "family", born: born_aged(12) }
     }
 
     case.casts.push(cast)

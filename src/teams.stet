@@ -16,6 +16,7 @@ Team is Json
 
 pub type TeamError =
   | born_too_late(dancer: Text, age_date: Date)
+  | blank_family(dancer: Text)
   | repeated_title(Text)
   | empty_cast(title: Text)
   | unknown_dancer(title: Text, dancer: Text)
@@ -25,6 +26,7 @@ TeamError is Shown {
   fn text(self) -> Text {
     match self {
       :born_too_late(dancer, age_date) => "{dancer} was born after {age_date}, when ages are taken"
+      :blank_family(dancer) => "{dancer} has no family name"
       :repeated_title(title) => "two entries are called {title}"
       :empty_cast(title) => "{title} has no dancers"
       :unknown_dancer(title, dancer) => "{title} lists {dancer}, who isn't on the team"
@@ -44,7 +46,7 @@ internal spec fn Team.can_field(self, cast: [Text]) -> Bool {
 
 internal spec fn Team.is_sound(self, age_date: Date) -> Bool {
   @has_distinct_titles()
-    and (every _, dancer in @dancers { dancer.born <= age_date })
+    and (every _, dancer in @dancers { dancer.born <= age_date and not dancer.family.is_blank() })
     and (every entry in @entries { entry.cast.size > 0 and @can_field(entry.cast) })
 }
 
@@ -54,6 +56,7 @@ internal fn Team.validate(self, age_date: Date) {
 
   for name, dancer in @dancers {
     if dancer.born > age_date { fail TeamError.born_too_late(name, age_date) }
+    if dancer.family.is_blank() { fail TeamError.blank_family(name) }
   }
 
   var titles = Set<Text>()

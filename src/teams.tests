@@ -18,3 +18,21 @@ test "nobody may be born after ages are taken" {
   sample_team().validate(date("2017-01-01"))
   expect sample_team().validate(date("2016-12-31")) fails :born_too_late("Ann", _)
 }
+
+fn validate_families(families: [Text]) {
+  var team = sample_team()
+  for index, family in families {
+    team.dancers["spare {9 - index}"] = Dancer { family, born: date("2014-05-05") }
+  }
+
+  team.validate(date("2027-01-01"))
+}
+
+test "the first dancer listed whose family is empty or all white space is named" {
+  blank = each("", " \t", "\r\n", "\u{a0}", "\u{3000}", "\u{200b}")
+  expect validate_families(["Lee", blank, ""]) fails :blank_family("spare 8")
+}
+
+test "a family name may have white space in it or around it" {
+  expect validate_families([" Lee", "Lee\t", "de la Cruz", "李", "-"]) succeeds
+}

@@ -24,7 +24,7 @@ type Sketches = List<Sketch> where it.size <= 6
 data Step { dancer: Index, substitute: Index?, routine: Index? }
 type Steps = List<Step> where it.size <= 8
 
-data World { organizer: Organizer, days_old: [DaysOld; 6], sketches: Sketches, steps: Steps }
+pub data World { organizer: Organizer, days_old: [DaysOld; 6], sketches: Sketches, steps: Steps }
 
 // `casts` are the ones that the changes should leave.
 data Case { rules: Rules, team: Team, changes: List<Change> = [], casts: List<List<Text>> = [] }
@@ -455,6 +455,16 @@ fn tangled_case(seed: u32) -> Case {
   }
 
   case
+}
+
+// Results for the report's tests. In the crowded one, a single withdrawal loses many awards.
+pub fn varied_results(world: World, seed: u32) -> List<Amendment> {
+  var crowded = crowded_case(seed)
+  crowded.rules.awards = Map.of_pairs([
+    ("any", Award {}),
+    ("whole team", Award { min_routines: crowded.team.entries.size }),
+  ])
+  [world.case().amended(), crowded.amended()]
 }
 
 // A place that too many routines need, and those of them with a better right than this one. Those

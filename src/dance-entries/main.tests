@@ -25,6 +25,10 @@ fn run_edited(file: Str, from: Str, to: Str) -> CommandResult {
   outcome
 }
 
+fn one_change(submitted: Str, change: Str) -> Text {
+  `{"submitted": "` + submitted + `", "changes": [` + change + "]}"
+}
+
 fn refusal(message: Str) -> CommandResult {
   CommandResult { exit_code: 1, stderr: "dance-entries: {message}\n" }
 }
@@ -153,6 +157,20 @@ test "the report's lines that the example doesn't show" with scenarios {
     expect run_edited("rules", `"sizes": ["Large Group"]`, `"min_dancers": 6`).stdout
       .contains("Storm, for Top Large Group: it has fewer than 6 dancers\n")
     expect run_edited("changes", "Zoe", "Ava").stdout.contains("Silva owes nothing\n")
+  })
+}
+
+test "a withdrawn routine's lost award is reported" with scenarios {
+  with_example(() => {
+    write_file(
+      "changes",
+      one_change("2027-01-20", `{"type": "leave", "dancer": "Dev", "routine": "Wren"}`),
+    )
+    printed =
+      run_edited("rules", `"awards": {`, `"awards": {"Top Solo": {"sizes": ["Solo"]},`).stdout
+    expect printed.contains("\nNo longer eligible\n  Wren, for Top Solo: it's withdrawn\n\n")
+    expect printed.contains("\n  Rao gets back 62.50\n")
+    expect printed.ends_with("\nThe team gets back 62.50.\n")
   })
 }
 

@@ -174,6 +174,32 @@ test "a withdrawn routine's lost award is reported" with scenarios {
   })
 }
 
+const mia_for_zoe = `{"type": "swap", "dancer": "Mia", "substitute": "Zoe", "routine": "Tides"}`
+
+test "a debt of less than 1.00 is shown" with scenarios {
+  with_example(() => {
+    write_file("changes", one_change("2027-01-20", mia_for_zoe))
+    printed = run_edited("rules", `"change_fee": 10`, `"change_fee": 2`).stdout
+    expect printed.contains("\n  Okafor owes 0.67\n    Bea owes 0.67 for Tides\n")
+    expect printed.contains("\n  Novak owes 0.67\n    Cleo owes 0.67 for Tides\n")
+    expect printed.contains("\n  Lee gets back 75.00\n")
+    expect printed.contains("\n  Silva owes 75.66\n")
+    expect printed.ends_with("\nThe team owes 2.00.\n")
+  })
+}
+
+test "a refund of one cent is shown" with scenarios {
+  with_example(() => {
+    write_file("changes", one_change("2027-01-15", mia_for_zoe))
+    printed = run_edited("team", "225", "225.03").stdout
+    expect printed.contains("\n  Okafor gets back 0.01\n    Bea gets back 0.01 for Tides\n")
+    expect printed.contains("\n  Novak gets back 0.01\n    Cleo gets back 0.01 for Tides\n")
+    expect printed.contains("\n  Lee gets back 75.01\n")
+    expect printed.contains("\n  Silva owes 75.00\n")
+    expect printed.ends_with("\nThe team gets back 0.03.\n")
+  })
+}
+
 test "a substitute after the deadline is refused" with scenarios {
   with_example(() => {
     expect run_edited("changes", "2027-01-20", "2027-02-16")

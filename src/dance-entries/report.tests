@@ -1,5 +1,6 @@
 // Reads the printed report back as a coach would, and compares it with the result. The wording of
 // the reasons is tested in main.tests.
+import dance_entries { Share }
 import ../model { World, varied_results }
 
 // Returns the lines below a heading, without the indent that they all have.
@@ -54,5 +55,89 @@ test "the report shows every lost award" (world: World, seed: u32) {
     })
 
     expect shown == amendment.lost_awards.map(lost => (lost.title, lost.award))
+  }
+}
+
+// Reads an amount that has no sign and exactly two decimal places.
+fn cents_in(amount: Str) -> i128 {
+  (whole, cents) = split_at(amount, ".")
+  expect cents.size == 2
+  (whole + cents).to_u64() else panic("`{amount}` should be an amount")
+}
+
+// Reads words such as "Lee gets back 0.01", and returns the name and the cents owed.
+fn read_balance(words: Str) -> (Text, i128) {
+  if words.strip_suffix(" owes nothing") is some(name) { return (name, 0) }
+  is_owed = words.contains(" owes ")
+  (name, amount) = split_at(words, if is_owed { " owes " } else { " gets back " })
+  expect cents_in(amount) > 0
+  (name, if is_owed { cents_in(amount) } else { -cents_in(amount) })
+}
+
+// `shares` has the title, the dancer and the cents of each line below the family's.
+data Bill { family: Text, cents: i128, shares: List<(Text, Text, i128)> = [] }
+
+fn read_bills(report: Str) -> List<Bill> {
+  var bills = List<Bill>()
+  for line in lines_under(report, "Families") {
+    if line.strip_prefix("  ") is some(share) {
+      (balance, title) = split_at(share, " for ")
+      (dancer, cents) = read_balance(balance)
+      bills[bills.size - 1].shares.push((title, dancer, cents))
+    } else {
+      (family, cents) = read_balance(line)
+      bills.push(Bill { family, cents })
+    }
+  }
+
+  bills
+}
+
+fn expect_every_cent_shown(amendment: Amendment) {
+  report = render(amendment)
+  bills = read_bills(report)
+  expect bills == amendment.families.map((family, adjustment) => {
+    own = amendment.shares.filter(share => share.family == family)
+    shares = own.map(share => (share.title, share.dancer, i128(share.adjustment.units)))
+    Bill { family, cents: adjustment.units, shares }
+  })
+
+  // What's printed adds up by itself, too.
+  team_line = report.lines().last()?.strip_suffix(".") else panic("the report ends in a sentence")
+  expect read_balance(team_line) == ("The team", bills.sum(bill => bill.cents))
+  for bill in bills {
+    expect bill.cents == bill.shares.sum(((_, _, cents)) => cents)
+  }
+}
+
+test "the report shows every family and every share to the cent" (world: World, seed: u32) {
+  for amendment in varied_results(world, seed) { expect_every_cent_shown(amendment) }
+}
+
+// Generated competitions seldom come within a few cents of zero, and never have large amounts.
+test "no amount is too small or too large to show" {
+  sizes =
+    List.filled_by(200, cents => cents + 1) + List.filled_by(16, power => 10.pow(power + 3) + 1)
+  for cents in sizes + sizes.map(size => -size) + [Int.min_value(), Int.max_value()] {
+    adjustment = Money.units(cents)
+    expect_every_cent_shown(Amendment {
+      entries: [],
+      routines: [],
+      lost_awards: [],
+      charges: [],
+      team_adjustment: adjustment,
+      shares: [Share { title: "Wren", dancer: "Dev", family: "Rao", adjustment }],
+      families: Map.of_pairs([("Rao", adjustment)]),
+    })
+  }
+}
+
+test "the report shows every figure of every charge" (world: World, seed: u32) {
+  for amendment in varied_results(world, seed) {
+    rows = lines_under(render(amendment), "Organizer's charges")
+    expect rows.last_items(amendment.charges.size).map(row => row.words().list().join(" "))
+      == amendment.charges.map(it => {
+        "{it.title} {it.fee} {it.forfeited} {it.change_fee} {it.paid} {it.adjustment}"
+      })
   }
 }

@@ -3,6 +3,7 @@
 import json
 import os
 import random
+import re
 import subprocess
 import sys
 import tempfile
@@ -41,6 +42,7 @@ with tempfile.TemporaryDirectory() as scratch:
             json.dump(value, file)
 
     output = subprocess.check_output([os.environ["PROGRAM"], *inputs, "--json"], cwd=scratch)
+    report = subprocess.check_output([os.environ["PROGRAM"], *inputs], cwd=scratch, text=True)
 
 amendment = json.loads(output, parse_float=Decimal)
 assert len(amendment["routines"]) == len(entries)
@@ -50,3 +52,29 @@ assert sum(amendment["families"].values()) == amendment["team_adjustment"]
 entered = Counter(name for entry in amendment["entries"] for name in entry["cast"])
 assert max(entered.values()) <= PER_DANCER
 assert not any(change["dancer"] in entered for change in changes)
+
+
+def section(heading):
+    return report.split(heading + "\n")[1].split("\n\n")[0]
+
+
+def balance(amount):
+    if amount == 0:
+        return "owes nothing"
+    return f"owes {amount:.2f}" if amount > 0 else f"gets back {-amount:.2f}"
+
+
+# However long the report is, it leaves nothing out.
+survivors = {entry["title"] for entry in amendment["entries"]}
+withdrawn = [entry["title"] for entry in entries if entry["title"] not in survivors]
+assert re.findall(r"^  (\S.*?): ", section("Withdrawn"), re.M) == withdrawn
+
+losses = [(lost["title"], lost["award"]) for lost in amendment["lost_awards"]]
+assert re.findall(r"^  (.*?), for (.*?): ", section("No longer eligible"), re.M) == losses
+
+bills = {name: [f"  {name} {balance(amount)}"] for name, amount in amendment["families"].items()}
+for share in amendment["shares"]:
+    line = f"    {share['dancer']} {balance(share['adjustment'])} for {share['title']}"
+    bills[share["family"]].append(line)
+assert section("Families").splitlines() == [line for bill in bills.values() for line in bill]
+assert report.endswith(f"\nThe team {balance(amendment['team_adjustment'])}.\n")

@@ -11,12 +11,15 @@ None.
 5. Nobody gets back more than they paid, or is charged for a routine that they left or that didn't change.
 6. Every lost eligibility for an overall award is reported, even of a routine that nobody left.
 7. No result comes from an award with an empty list of sizes or divisions, or from a dancer with a blank family.
+8. The report shows every withdrawal and every lost award that the result has.
+9. The report shows every family's amount and every dancer's share to the cent, so its families add up to its team line.
 
 ## Other rules
 - An exact age is whole years plus the part of a year since the last birthday, to the day, on the organizer's date. Only the average is rounded. The organizer may choose whole years instead.
 - A birthday on February 29 falls on March 1 in a common year.
 - Sizes, and divisions, may leave gaps but may not overlap.
 - An award that nothing can win, such as one for solos of two dancers, is accepted, unless it has an empty list or an unknown name.
+- Names are compared exactly, in case and in white space, so "Lee", "lee" and "Lee " are three families.
 - A blank family is refused even if its dancer is in no routine, and the first such dancer listed is named. White space is Unicode's, along with the zero-width spaces and joiners.
 - Only the net effect of a request counts. Changes that cancel out cost nothing, and leave the entry as it was, even in the order of its cast.
 - One bad change refuses the whole request, and so does a substitute after their deadline. A dancer can leave at any time.

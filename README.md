@@ -80,6 +80,7 @@ The proofs are about one call, and don't rule out a panic or a call that never e
   - that the limit given as the reason is one where the routine lost its place
   - that a forfeit is divided in proportion to the refunds
   - that nobody gets back more than they paid over several requests in a row
+- By reading the printed report back, on generated competitions and on the large one below: that it shows every withdrawal and every lost award, and every family's amount and dancer's share to the cent, so that its families add up to its team line.
 - By examples: the order among routines that want each other's places, that the first dancer with a blank family is the one named, the wording of refusals, the report and the JSON.
 - Through the built program: 5,000 routines with 500 dropouts, which take under a second. The time grows with the square of the number of routines that all wait for each other's places.
 - From another project, which adds the library and builds the command on it.

@@ -1,7 +1,8 @@
 # Notes
 
 ## Open questions for the owner
-None.
+1. Should a standby be passed over if your changes take them out of a routine and then put them back? For now they are: anyone who is the `dancer` of a leave or a swap is never picked, even though elsewhere only a request's net effect counts.
+2. Should the picks also protect an award that a routine only became eligible for through your changes? For now they don't: an award is "kept" only if the routine was eligible as it was paid for, as under "No longer eligible".
 
 ## Rules that must always hold
 1. Every surviving routine fits exactly one size category and one age division, by exact ages and the organizer's rounding.
@@ -13,6 +14,9 @@ None.
 7. No result comes from an award with an empty list of sizes or divisions, or from a dancer with a blank family.
 8. The report shows every withdrawal and every lost award that the result has.
 9. The report shows every family's amount and every dancer's share to the cent, so its families add up to its team line.
+10. Picked substitutes never do harm: every routine that would go on without them still goes on, and no award is lost that would have been kept.
+11. Nobody is picked who isn't on standby for that routine, whom the coach's changes took out of a routine, or after the deadline for substitutes.
+12. Sent in with no standbys, the `request` that comes with the picks gives the same entries, lost awards, charges and family amounts.
 
 ## Other rules
 - An exact age is whole years plus the part of a year since the last birthday, to the day, on the organizer's date. Only the average is rounded. The organizer may choose whole years instead.
@@ -22,7 +26,7 @@ None.
 - Names are compared exactly, in case and in white space, so "Lee", "lee" and "Lee " are three families.
 - A blank family is refused even if its dancer is in no routine, and the first such dancer listed is named. White space is Unicode's, along with the zero-width spaces and joiners.
 - Only the net effect of a request counts. Changes that cancel out cost nothing, and leave the entry as it was, even in the order of its cast.
-- One bad change refuses the whole request, and so does a substitute after their deadline. A dancer can leave at any time.
+- One bad change refuses the whole request, and so does a substitute after their deadline, whether they come by a swap or a join. A dancer can leave at any time.
 - At a limit, the routine that newly asks for a place gives way, and among those the one that the coach listed last.
 - Routines can wait in a ring, each for a place that the next has a better right to. The request isn't refused. The first one listed that can go on without a place that another has paid for does so, or if none can, the first of all.
 - An entry that didn't qualify as it was paid for, or was over a limit already, is withdrawn too, unless the changes mend it.
@@ -35,3 +39,7 @@ None.
 - The old cast is taken to have paid equally, and the new cast shares the new fee and the change fee equally. Odd cents go to those listed first.
 - So a dancer who leaves can get money back after refunds have ended, from a substitute or from teammates whose shares rose.
 - A withdrawn routine's refund goes to the cast that paid for it, and a substitute owes nothing for it.
+- The standbys are checked after the changes, even if no routine is short or the deadline has passed, and the first bad one is named. A routine that's named twice in one standby's `routines` is accepted.
+- An empty list of standbys still gives the section "Substitutes", and the JSON's `substitutes` and `request`. Without the option there are none of these.
+- A short routine that didn't qualify as it was paid for has no paid size and division, so it never "needs nobody".
+- Money plays no part in picking, so a pick may raise what the team owes.

@@ -26,7 +26,7 @@ Start from the files in example/. Fields marked ? may be left out, and unknown f
 
 The **team** has `dancers` by name, substitutes included, each with a `family` and the date when they were `born`. Dancers with the same `family` share a bill, so give unrelated families different names. A `family` that's empty or all white space is refused. Its `entries` each have a `title`, a `cast` and the total `paid`. List the ones that matter most first.
 
-The **changes** have the date when they're `submitted`, and a list of `changes`, made in order. Each has a `type` (`leave` or `swap`), a `dancer`, a `substitute` if it's a swap, and a `routine`? if it doesn't apply to all of that dancer's routines.
+The **changes** have the date when they're `submitted`, and a list of `changes`, made in order. Each has a `type` (`leave`, `swap` or `join`) and a `dancer`. A swap has a `substitute`. A leave or a swap has a `routine`? if it doesn't apply to all of that dancer's routines. A join needs a `routine`, and puts the dancer at the end of its cast, which may grow beyond what was paid for. Fees, limits and the deadline apply as they do to a swap's substitute.
 
 Names are compared exactly, so "Lee" and "lee" are two families.
 
@@ -58,7 +58,7 @@ It fails with a `RulesError`, a `TeamError`, a `ChangeError`, a `LateSubstitute`
 
 For every result that `amend` returns:
 
-- **Casts.** Each is the one that the changes leave, made in order. A dancer who leaves or is swapped out stays out unless they're swapped back in, and nobody else moves. No cast has a dancer twice, or one who isn't on the team. Nobody joins after the deadline for substitutes.
+- **Casts.** Each is the one that the changes leave, made in order. A dancer who leaves or is swapped out stays out unless a later change brings them back, and nobody else moves. No cast has a dancer twice, or one who isn't on the team. Nobody joins after the deadline for substitutes.
 - **Entries.** Every paid entry is accounted for, and the amended entries are just those that still qualify. One that didn't change comes back as it was given, and one that did has its new cast, with its new fee as `paid`.
 - **Categories.** Each survivor fits exactly one size and one division, by its dancers' average age, rounded the organizer's way. The category that a routine had before the changes is right too. An age turns over on the birthday, and an exact one adds the part of the time to the next birthday that has gone by (if that's before the year 10000).
 - **Limits.** No dancer or division is over a limit.

@@ -39,6 +39,7 @@ pub type Request = amendments.Request
 pub type Change = roster.Change
 pub type Leave = roster.Leave
 pub type Swap = roster.Swap
+pub type Join = roster.Join
 
 // The result.
 pub type Amendment = amendments.Amendment

@@ -1,6 +1,6 @@
 import ./deadlines { Deadline }
 import ./organizer { Category }
-import ./samples { amend_early, date, leaves, sample_rules, sample_team, swaps }
+import ./samples { amend_early, date, joins, leaves, sample_rules, sample_team, swaps }
 
 fn amended(changes: List<Change>) -> Amendment {
   amend_early(sample_rules(), sample_team(), changes)
@@ -29,6 +29,13 @@ test "a routine says who left and who joined" {
 test "swaps that only reorder a cast don't affect it" {
   storm = amended([swaps("Bea", "Fay"), swaps("Cy", "Bea"), swaps("Fay", "Cy")]).routines[0]
   expect not storm.is_affected()
+}
+
+test "leaving and joining again changes nothing, even after the deadline" {
+  var rules = sample_rules()
+  rules.deadlines = [Deadline { after: date("2026-12-31"), allows_substitutes: false }]
+  amendment = amend_early(rules, sample_team(), [leaves("Di", "Echo"), joins("Di", "Echo")])
+  expect amendment.entries == sample_team().entries and amendment.charges == []
 }
 
 test "only affected routines are priced again" {

@@ -9,7 +9,7 @@ import ./organizer { Award, Category, Rules, Span }
 import ./generated_rules { Organizer }
 import ./roster { Change, ChangeError }
 import ./routines { Routine }
-import ./samples { amend_early, born_aged, date, early, leaves, sample_rules, swaps }
+import ./samples { amend_early, born_aged, date, early, joins, leaves, sample_rules, swaps }
 import ./teams { Dancer, Entry, Team }
 
 // What a dancer does in one routine. A joiner replaces a leaver, if there's one left to replace.
@@ -20,8 +20,11 @@ type DaysOld = Int where 3000 <= it <= 6000
 data Sketch { parts: [Part; 6], paid_cents: u16 }
 type Sketches = List<Sketch> where it.size <= 6
 
-// A further change, which sees the ones before it. Without a routine, it's to all of the dancer's.
-data Step { dancer: Index, substitute: Index?, routine: Index? }
+// A further change, which sees the ones before it.
+type Step = exit(Exit) | join(dancer: Index, routine: Index)
+
+// A leave or a swap. Without a routine, it's from all of the dancer's.
+data Exit { dancer: Index, substitute: Index?, routine: Index? }
 type Steps = List<Step> where it.size <= 8
 
 pub data World { organizer: Organizer, days_old: [DaysOld; 6], sketches: Sketches, steps: Steps }
@@ -78,28 +81,36 @@ fn Case.add_routine(edit self, title: Text, sketch: Sketch) {
   @casts.push(cast)
 }
 
-fn Step.title(self) -> Text? { @routine.map(index => "routine {index}") }
+fn Exit.title(self) -> Text? { @routine.map(index => "routine {index}") }
 
 fn Step.change(self) -> Change {
-  substitute = @substitute else return leaves(names[@dancer], @title())
-  swaps(names[@dancer], names[substitute], @title())
+  match self {
+    :join(dancer, routine) => joins(names[dancer], "routine {routine}")
+    :exit(exit) => {
+      substitute = exit.substitute else return leaves(names[exit.dancer], exit.title())
+      swaps(names[exit.dancer], names[substitute], exit.title())
+    }
+  }
+}
+
+fn Step.new_cast(self, title: Text, cast: [Text]) -> List<Text> {
+  match self {
+    :join(dancer, routine) => if title == "routine {routine}" { return cast + [names[dancer]] }
+    :exit(exit) => if exit.title() is none or exit.title() == title {
+      return cast.filter_map(name => {
+        if name == names[exit.dancer] { names[try exit.substitute] } else { name }
+      })
+    }
+  }
+
+  cast
 }
 
 // Adds the change and returns true, unless it changes nothing or would list a dancer twice.
 fn Case.add_step(edit self, step: Step) -> Bool {
-  dancer = names[step.dancer]
   var casts = List<List<Text>>()
   for index, entry in @team.entries {
-    applies = step.title() is none or step.title() == entry.title
-    var cast = List<Text>()
-    for name in @casts[index] {
-      if name != dancer or not applies {
-        cast.push(name)
-      } else if step.substitute is some(substitute) {
-        cast.push(names[substitute])
-      }
-    }
-
+    cast = step.new_cast(entry.title, @casts[index])
     if Set.of(cast).size < cast.size { return false }
     casts.push(cast)
   }
@@ -247,7 +258,7 @@ test "a change is refused just if it does nothing or lists a dancer twice" (
 
 test "a dancer who drops out is in no entry, and owes nothing" (world: World, dancer: Index) {
   var case = world.case()
-  if not case.add_step(Step { dancer, substitute: none, routine: none }) { return }
+  if not case.add_step(:exit(Exit { dancer, substitute: none, routine: none })) { return }
 
   amendment = case.amended()
   expect amendment.entries.all(entry => not entry.cast.has(names[dancer]))

@@ -2,10 +2,11 @@
 import json { Json }
 import ./teams { Entry, Team }
 
-// Without a `routine`, a change applies to every routine that the dancer is in.
-pub type Change = leave(Leave) | swap(Swap)
+// Without a `routine`, a leave or a swap applies to every routine that the dancer is in.
+pub type Change = leave(Leave) | swap(Swap) | join(Join)
 pub data Leave { dancer: Text, routine: Text? = none }
 pub data Swap { dancer: Text, substitute: Text, routine: Text? = none }
+pub data Join { dancer: Text, routine: Text }
 
 pub Change is Json { tag = :member("type") }
 
@@ -32,24 +33,27 @@ ChangeError is Shown {
 }
 
 internal spec fn Change.is_for(self, title: Text) -> Bool {
-  routine = match self {
-    :leave(leave) => leave.routine
-    :swap(swap) => swap.routine
+  match self {
+    :leave(leave) => leave.routine is none or leave.routine == title
+    :swap(swap) => swap.routine is none or swap.routine == title
+    :join(join) => join.routine == title
   }
-
-  routine is none or routine == title
 }
 
 internal spec fn Change.takes_out(self, name: Text, title: Text) -> Bool {
-  @is_for(title)
-    and name == match self {
-      :leave(leave) => leave.dancer
-      :swap(swap) => swap.dancer
-    }
+  @is_for(title) and match self {
+    :leave(leave) => name == leave.dancer
+    :swap(swap) => name == swap.dancer
+    :join(_) => false
+  }
 }
 
 internal spec fn Change.brings_in(self, name: Text, title: Text) -> Bool {
-  @is_for(title) and self is :swap(swap) and name == swap.substitute
+  @is_for(title) and match self {
+    :leave(_) => false
+    :swap(swap) => name == swap.substitute
+    :join(join) => name == join.dancer
+  }
 }
 
 spec fn without(cast: [Text], dancer: Text) -> [Text] {
@@ -67,6 +71,7 @@ spec fn Change.recast(self, cast: [Text], title: Text) -> [Text] {
   match self {
     :leave(leave) => without(cast, leave.dancer)
     :swap(swap) => swapped(cast, swap.dancer, swap.substitute)
+    :join(join) => cast + [join.dancer]
   }
 }
 
@@ -97,8 +102,9 @@ pub proof fn only_named_dancers_move(entry: Entry, changes: [Change], name: Text
   }
 }
 
-// A cast that nobody is taken out of stays just as it was.
+// A cast that nobody joins or is taken out of stays just as it was.
 pub proof fn other_casts_stay(entry: Entry, changes: [Change]) {
+  require every change in changes { not (change is :join(_) and change.is_for(entry.title)) }
   require every change in changes {
     every name in entry.cast { not change.takes_out(name, entry.title) }
   }
@@ -173,6 +179,13 @@ fn apply(edit casts: [List<Text>], team: Team, change: Change) {
 
         swap_in(edit casts[index], dancer, substitute)
       }
+    }
+    :join(Join { dancer, routine }) => {
+      if not team.dancers.has(dancer) { fail Mistake.unknown_dancer(dancer) }
+      index = team.entries.find_where(entry => entry.title == routine)
+        else fail Mistake.unknown_routine(routine)
+      if casts[index].has(dancer) { fail Mistake.already_in_routine(dancer, routine) }
+      casts[index].push(dancer)
     }
   }
 }

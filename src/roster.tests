@@ -1,4 +1,4 @@
-import ./samples { sample_team }
+import ./samples { joins, leaves, sample_team }
 
 fn after(changes: [Change]) -> Text {
   casts_after(sample_team(), changes).map(cast => cast.join(" ")).join(" / ")
@@ -17,6 +17,17 @@ test "a dancer leaves every routine, or just the one that's named" {
 test "a substitute takes the dancer's position" {
   expect after([:swap(Swap { dancer: "Di", substitute: "Fay" })])
     == "Ann Bea Cy Fay Eve / Fay Eve / Ann"
+}
+
+test "a dancer joins one routine, at the end of its cast" {
+  expect after([joins("Fay", "Echo")]) == "Ann Bea Cy Di Eve / Di Eve Fay / Ann"
+  expect after([leaves("Ann"), joins("Fay", "Wren")]) == "Bea Cy Di Eve / Di Eve / Fay"
+}
+
+test "a join that makes no sense is refused" {
+  expect mistake_in(joins("Zoe", "Lark")) == :unknown_dancer("Zoe")
+  expect mistake_in(joins("Fay", "Lark")) == :unknown_routine("Lark")
+  expect mistake_in(joins("Di", "Echo")) == :already_in_routine("Di", "Echo")
 }
 
 test "two dancers trade routines" {

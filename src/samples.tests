@@ -3,7 +3,7 @@ import time { Date }
 import ./ages { AgeRule }
 import ./amendments { Amendment, Request }
 import ./organizer { Division, Rules, SizeCategory, Span }
-import ./roster { Change, Leave, Swap }
+import ./roster { Change, Join, Leave, Swap }
 import ./teams { Dancer, Entry, Team }
 
 pub fn date(text: Str) -> Date { Date.parse(text) else panic("a test's date is valid") }
@@ -53,6 +53,8 @@ pub fn leaves(dancer: Str, routine: Text? = none) -> Change { :leave(Leave { dan
 pub fn swaps(dancer: Str, substitute: Str, routine: Text? = none) -> Change {
   :swap(Swap { dancer, substitute, routine })
 }
+
+pub fn joins(dancer: Str, routine: Str) -> Change { :join(Join { dancer, routine }) }
 
 pub const early = Date { year: 2027, month: 1, day: 1 }
 

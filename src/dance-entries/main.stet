@@ -12,7 +12,7 @@ import ./report
 data Options {
   rules: cli.File,    // the organizer's categories, deadlines and fees
   team: cli.File,     // the dancers and their paid entries
-  changes: cli.File,  // who leaves or swaps
+  changes: cli.File,  // who leaves, swaps or joins
   json: Bool,         // print JSON in place of the report
 }
 

@@ -206,3 +206,26 @@ test "a substitute after the deadline is refused" with scenarios {
       == refusal("Zoe can't join Tides, as the deadline for substitutes has passed")
   })
 }
+
+const ava_joins_tides = `{"type": "join", "dancer": "Ava", "routine": "Tides"}`
+
+test "a join can grow a cast beyond what was paid for" with scenarios {
+  with_example(() => {
+    write_file("changes", one_change("2027-01-20", ava_joins_tides))
+    printed = run_command("rules team changes").stdout
+    expect printed.starts_with("Amended\n  Tides: Teen Small Group, age 12\n")
+    expect printed.contains("\n    in: Ava\n    cast: Bea, Cleo, Mia, Ava\n")
+    expect printed.contains("\n  Tides     220.00       2.50       10.00  225.00        7.50\n")
+    expect printed.ends_with("\nThe team owes 7.50.\n")
+  })
+}
+
+test "a join is refused as a swap's substitute is, and needs a routine" with scenarios {
+  with_example(() => {
+    write_file("changes", one_change("2027-01-20", ava_joins_tides))
+    expect run_edited("changes", "2027-01-20", "2027-02-16")
+      == refusal("Ava can't join Tides, as the deadline for substitutes has passed")
+    expect run_edited("changes", "Ava", "Bea") == refusal("change 1: Bea is already in Tides")
+    expect run_edited("changes", `, "routine": "Tides"`, "").exit_code == 1
+  })
+}

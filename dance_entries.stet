@@ -1,5 +1,5 @@
 // Reclassifies a team's paid routines when dancers leave or swap, and works out the changed fees
-// and lost eligibility. The one call is `amend`.
+// and lost eligibility. The calls are `amend` and `pick_substitutes`.
 pub module
 
 import ./src/ages
@@ -10,8 +10,10 @@ import ./src/deadlines
 import ./src/families
 import ./src/money
 import ./src/organizer
+import ./src/picking
 import ./src/roster
 import ./src/routines
+import ./src/standbys
 import ./src/teams
 
 // Money.
@@ -40,6 +42,7 @@ pub type Change = roster.Change
 pub type Leave = roster.Leave
 pub type Swap = roster.Swap
 pub type Join = roster.Join
+pub type Standby = standbys.Standby
 
 // The result.
 pub type Amendment = amendments.Amendment
@@ -53,13 +56,17 @@ pub type Shortfall = awards.Shortfall
 pub type Charge = charges.Charge
 pub type Share = families.Share
 pub type Balances = families.Balances
+pub type Substitution = picking.Substitution
+pub type Pick = picking.Pick
 
-// What `amend` fails with.
+// What the calls fail with.
 pub type RulesError = organizer.RulesError
 pub type TeamError = teams.TeamError
 pub type ChangeError = roster.ChangeError
 pub type Mistake = roster.Mistake
 pub type LateSubstitute = amendments.LateSubstitute
+pub type StandbyError = standbys.StandbyError
+pub type StandbyMistake = standbys.StandbyMistake
 pub type TooLarge = money.TooLarge
 
 // Works out what the roster changes do to the team's paid entries. What's proved of the result is
@@ -69,4 +76,18 @@ pub fn amend(rules: Rules, team: Team, request: Request) -> Amendment
   claim same as amendments.amend
 
   amendments.amend(rules, team, request)
+}
+
+// Makes the roster changes, and then picks substitutes for the routines that they leave short. The
+// favorite standby comes first. What's proved of the result is in src/picking.stet.
+pub fn pick_substitutes(
+  rules: Rules,
+  team: Team,
+  request: Request,
+  standbys: [Standby],
+) -> Substitution
+    fails RulesError | TeamError | ChangeError | LateSubstitute | StandbyError | TooLarge {
+  claim same as picking.pick_substitutes
+
+  picking.pick_substitutes(rules, team, request, standbys)
 }

@@ -168,8 +168,7 @@ pub fn amend(rules: Rules, team: Team, request: Request) -> Amendment {
   rules.validate()
   team.validate(rules.age.on)
 
-  casts = roster.casts_after(team, request.changes)
-  routines = entry_limits.enforce(rules, reclassify(rules, team, casts))
+  routines = routines_after(rules, team, request.changes)
   proof entry_limits.no_limit_is_overlooked(rules, routines)
   terms = deadlines.terms_on(rules.deadlines, request.submitted)
   if not terms.allows_substitutes { refuse_substitutes(routines) }
@@ -190,6 +189,13 @@ pub fn amend(rules: Rules, team: Team, request: Request) -> Amendment {
     shares,
     families: by_family(team, shares),
   }
+}
+
+// Makes the changes, reclassifies each routine, and withdraws those that would break a limit.
+pub fn routines_after(rules: Rules, team: Team, changes: [Change]) -> List<Routine> {
+  proved require rules.is_unambiguous() and team.is_sound(rules.age.on)
+
+  entry_limits.enforce(rules, reclassify(rules, team, roster.casts_after(team, changes)))
 }
 
 // Forfeits and change fees are spent, so only the new fee counts as paid toward a later change.

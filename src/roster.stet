@@ -56,6 +56,16 @@ internal spec fn Change.brings_in(self, name: Text, title: Text) -> Bool {
   }
 }
 
+// Whether this change takes the dancer out of any routine. One that would take them out of none is
+// refused.
+internal fn Change.removes(self, name: Text) -> Bool {
+  match self {
+    :leave(leave) => name == leave.dancer
+    :swap(swap) => name == swap.dancer
+    :join(_) => false
+  }
+}
+
 spec fn without(cast: [Text], dancer: Text) -> [Text] {
   claim cast.has(dancer) or result == cast
 

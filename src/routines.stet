@@ -55,6 +55,17 @@ pub fn Routine.is_affected(self) -> Bool {
   @after is :withdrawn(_) or Set.of(@cast) != Set.of(@entry.cast)
 }
 
+// Whether the routine has fewer dancers than were paid for, but at least one.
+pub fn Routine.is_short(self) -> Bool { 0 < @cast.size < @entry.cast.size }
+
+// Whether the routine goes on in the size and the division that were paid for.
+internal fn Routine.keeps_category(self) -> Bool {
+  @before is :qualifies(paid)
+    and @after is :qualifies(category)
+    and category.size == paid.size
+    and category.division == paid.division
+}
+
 fn names_not_in(names: [Text], others: [Text]) -> List<Text> {
   excluded = Set.of(others)
   names.filter(name => not excluded.has(name))

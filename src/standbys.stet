@@ -7,6 +7,8 @@ pub data Standby { dancer: Text, routines: List<Text>? = none }
 
 Standby is Json
 
+internal fn Standby.can_take(self, title: Text) -> Bool { @routines?.has(title) else true }
+
 pub type StandbyMistake =
   | unknown_dancer(Text)
   | listed_twice(dancer: Text)

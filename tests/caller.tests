@@ -1,5 +1,5 @@
 // These tests import the library by name, so they see only what another project would.
-import dance_entries { Leave, Request, Rules, Team, amend }
+import dance_entries { Leave, Request, Rules, Standby, Team, amend, pick_substitutes }
 import json
 import time { Date }
 
@@ -14,4 +14,17 @@ test "another project can work out the cost of an injury" {
 
   amendment = amend(json.decode<Rules>(rules_file), json.decode<Team>(team_file), request)
   expect amendment.team_adjustment == -25 and amendment.families["Lee"] == -45
+}
+
+test "another project can have substitutes picked" {
+  request = Request {
+    submitted: Date { year: 2027, month: 1, day: 8 },
+    changes: [:leave(Leave { dancer: "Ava" })],
+  }
+
+  rules = json.decode<Rules>(rules_file)
+  team = json.decode<Team>(team_file)
+  substitution = pick_substitutes(rules, team, request, [Standby { dancer: "Zoe" }])
+  expect substitution.picks["Storm"].names() == ["Zoe"]
+  expect substitution.amendment == amend(rules, team, substitution.request)
 }

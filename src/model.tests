@@ -30,12 +30,12 @@ type Steps = List<Step> where it.size <= 8
 pub data World { organizer: Organizer, days_old: [DaysOld; 6], sketches: Sketches, steps: Steps }
 
 // `casts` are the ones that the changes should leave.
-data Case { rules: Rules, team: Team, changes: List<Change> = [], casts: List<List<Text>> = [] }
+pub data Case { rules: Rules, team: Team, changes: List<Change> = [], casts: List<List<Text>> = [] }
 
 const names: List<Text> = ["a", "b", "c", "d", "e", "f"]
 
 // Returns a case that `amend` has to accept.
-fn World.case(self) -> Case {
+pub fn World.case(self) -> Case {
   var case = @possibly_late_case()
   if case.has_late_substitute() { case.allow_substitutes() }
   case
@@ -318,7 +318,7 @@ fn Case.places(self, cast: [Text]) -> Map<Text, Size> {
 
 // Solos and duets that were paid for within tight limits, and then recast, so that several want the
 // same places. A World seldom has that.
-fn crowded_case(seed: u32) -> Case {
+pub fn crowded_case(seed: u32) -> Case {
   var rng = random.new(seed)
   var case = Case { rules: sample_rules(), team: Team { dancers: Map(), entries: [] } }
   case.rules.max_entries_per_dancer = 1 + rng.below(2)
@@ -426,7 +426,7 @@ test "even in a ring, a routine only gives way for asking for a new place" (
 
 // Routines that compete for a few spare dancers and borrow each other's, often in rings. In half of
 // these, some were over the limit as they were paid for.
-fn tangled_case(seed: u32) -> Case {
+pub fn tangled_case(seed: u32) -> Case {
   var rng = random.new(seed)
   var case = Case { rules: sample_rules(), team: Team { dancers: Map(), entries: [] } }
   allowed = 1 + rng.below(2)

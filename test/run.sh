@@ -26,6 +26,10 @@ cd "$scratch"
 expect_exit 0 "$PROGRAM" "$example/rules.json" "$example/team.json" "$example/changes.json"
 diff "$example/report.txt" out
 
+expect_exit 0 "$PROGRAM" "$example/rules.json" "$example/team.json" "$example/changes.json" \
+  --standbys "$example/standbys.json"
+expect_text out 'Storm: Zoe joins'
+
 expect_exit 1 "$PROGRAM" "$example/team.json" "$example/rules.json" "$example/changes.json"
 expect_text err 'in the rules'
 

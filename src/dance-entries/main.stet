@@ -1,8 +1,9 @@
-// dance-entries RULES TEAM CHANGES [--json]
+// dance-entries RULES TEAM CHANGES [--standbys FILE] [--json]
 //
-// Reads three JSON files, passes them to the library, and prints the amendment.
+// Reads the JSON files, passes them to the library, and prints the amendment.
 import cli
-import dance_entries { Amendment, Request, Rules, Team }
+import dance_entries { Amendment, Request, Rules, Standby, Substitution, Team }
+import format { Flat }
 import io
 import json { Json }
 import system
@@ -10,10 +11,11 @@ import ./report
 
 // Reclassifies a team's paid routines after dancers leave or swap.
 data Options {
-  rules: cli.File,    // the organizer's categories, deadlines and fees
-  team: cli.File,     // the dancers and their paid entries
-  changes: cli.File,  // who leaves, swaps or joins
-  json: Bool,         // print JSON in place of the report
+  rules: cli.File,      // the organizer's categories, deadlines and fees
+  team: cli.File,       // the dancers and their paid entries
+  changes: cli.File,    // who leaves, swaps or joins
+  standbys: cli.File?,  // pick substitutes from this list, favorite first
+  json: Bool,           // print JSON in place of the report
 }
 
 Options is cli.Cli { rules as "RULES", team as "TEAM", changes as "CHANGES" }
@@ -26,11 +28,41 @@ fn load<T: Json + Owned>(file: cli.File, role: Str) -> T {
   json.decode_strict<T>(contents) catch e { fail Failure.refused("in the {role}: {e}") }
 }
 
-fn amend_files(options: Options) -> Amendment {
+// With standbys, the JSON has two more fields beside the amendment's own.
+data SubstitutionJson {
+  amendment: Flat<Amendment>,
+  substitutes: Map<Text, List<Text>>,
+  request: Request,
+}
+
+SubstitutionJson is Json
+
+fn SubstitutionJson.new(substitution: Substitution) -> SubstitutionJson {
+  SubstitutionJson {
+    amendment: Flat(substitution.amendment),
+    substitutes: Map.of_pairs(substitution.picks.map((title, pick) => (title, pick.names()))),
+    request: substitution.request,
+  }
+}
+
+fn json_text<T: Json>(value: T) -> Text { json.pretty(json.encode(value)) + "\n" }
+
+fn output_for(options: Options) -> Text {
   rules = load<Rules>(options.rules, "rules")
   team = load<Team>(options.team, "team")
   request = load<Request>(options.changes, "changes")
-  dance_entries.amend(rules, team, request) catch e { fail Failure.refused("{e}") }
+  if options.standbys is some(file) {
+    standbys = load<List<Standby>>(file, "standbys")
+    substitution = dance_entries.pick_substitutes(rules, team, request, standbys) catch e {
+      fail Failure.refused("{e}")
+    }
+
+    if options.json { return json_text(SubstitutionJson(substitution)) }
+    return report.render(substitution.amendment, substitution.picks)
+  }
+
+  amendment = dance_entries.amend(rules, team, request) catch e { fail Failure.refused("{e}") }
+  if options.json { json_text(amendment) } else { report.render(amendment) }
 }
 
 fn report_error(exit_code: u8, message: Str) -> u8 {
@@ -39,17 +71,11 @@ fn report_error(exit_code: u8, message: Str) -> u8 {
 
 fn main() -> u8 {
   options = cli.read<Options>("dance-entries") catch e { return cli.report(e) }
-  amendment = amend_files(options) catch failure {
+  output = output_for(options) catch failure {
     return match failure {
       :refused(message) => report_error(1, message)
       :unreadable(message) => report_error(2, message)
     }
-  }
-
-  output = if options.json {
-    json.pretty(json.encode(amendment)) + "\n"
-  } else {
-    report.render(amendment)
   }
 
   io.with_stdout(add => add(output)) catch e {

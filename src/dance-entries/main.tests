@@ -18,8 +18,7 @@ fn with_example(scene: fn()) {
 // Runs the example with one piece of one file replaced.
 fn run_edited(file: Str, from: Str, to: Str) -> CommandResult {
   original = read_file(file) else panic("the example has this file")
-  expect original.contains(from)
-  write_file(file, original.replace(from, to))
+  edit_file(file, from, to)
   outcome = run_command("rules team changes")
   write_file(file, original)
   outcome
@@ -227,5 +226,167 @@ test "a join is refused as a swap's substitute is, and needs a routine" with sce
       == refusal("Ava can't join Tides, as the deadline for substitutes has passed")
     expect run_edited("changes", "Ava", "Bea") == refusal("change 1: Bea is already in Tides")
     expect run_edited("changes", `, "routine": "Tides"`, "").exit_code == 1
+  })
+}
+
+fn edit_file(file: Str, from: Str, to: Str) {
+  original = read_file(file) else panic("the example has this file")
+  expect original.contains(from)
+  write_file(file, original.replace(from, to))
+}
+
+fn add_uma() {
+  edit_file("team", `"Zoe": {`, `"Uma": {"family": "Diaz", "born": "2010-09-01"}, "Zoe": {`)
+}
+
+fn add_lark() {
+  edit_file("team", "125}", `125}, {"title": "Lark", "cast": ["Zoe"], "paid": 125}`)
+}
+
+// Lists standbys who can take any routine.
+fn standbys_named(names: [Str]) -> Text { json.encode(names.map(dancer => Standby { dancer })) }
+
+fn run_with(standbys: Str, options: Str = "") -> CommandResult {
+  write_file("standbys", standbys)
+  run_command("rules team changes --standbys standbys {options}")
+}
+
+fn substitutes_section(lines: [Str]) -> Text {
+  "Substitutes\n" + lines.map(line => "  {line}\n").join("") + "\n"
+}
+
+test "a standby whom the changes take out is passed over" with scenarios {
+  with_example(() => {
+    printed = run_with(standbys_named(["Mia", "Zoe"])).stdout
+    expect printed.starts_with(
+      substitutes_section(["Storm: Zoe joins", "Echo: Zoe joins"])
+        + "Amended\n  Storm: Junior Large Group, age 11\n"
+    )
+    expect printed.contains("""
+
+      No longer eligible
+        Storm, for Teen Team Cup: it's now in Junior
+        Neon, for Teen Team Cup: the team has fewer than 2 routines that count
+
+      Organizer's charges
+      """)
+    expect printed.contains("\n  Lee gets back 198.33\n")
+    expect printed.contains("\n  Silva owes 209.99\n")
+    expect printed.ends_with("\nThe team owes 30.00.\n")
+  })
+}
+
+test "the picks keep the awards, and their request gives the same report" with scenarios {
+  with_example(() => {
+    add_uma()
+    standbys = standbys_named(["Zoe", "Uma"])
+    first_section = substitutes_section(["Storm: Uma joins", "Echo: Zoe joins"])
+    printed = run_with(standbys).stdout
+    expect printed.starts_with(first_section + "Amended\n  Storm: Teen Large Group, age 12\n")
+    expect not printed.contains("No longer eligible")
+    expect printed.contains("\n  Diaz owes 51.66\n") and printed.contains("\n  Silva owes 158.33\n")
+    expect printed.ends_with("\nThe team owes 30.00.\n")
+
+    json_output = run_with(standbys, "--json").stdout
+    result = json.parse(json_output)
+    expect json.encode(result.at("substitutes").decode<Map<Text, List<Text>>>())
+      == `{"Storm":["Uma"],"Echo":["Zoe"]}`
+    picked = `, {"type": "join", "dancer": "Uma", "routine": "Storm"}`
+      + `, {"type": "join", "dancer": "Zoe", "routine": "Echo"}`
+    expect result.at("request").decode<Request>()
+      == json.decode<Request>(changes_file.replace(`"Mia"}`, `"Mia"}` + picked))
+
+    write_file("changes", result.at("request").json())
+    expect first_section + run_command("rules team changes").stdout == printed
+    expect json.decode_strict<Amendment>(run_command("rules team changes --json").stdout)
+      == json.decode<Amendment>(json_output)
+  })
+}
+
+test "an earlier routine can use up a standby" with scenarios {
+  with_example(() => {
+    add_lark()
+    printed = run_with(standbys_named(["Zoe"])).stdout
+    expect printed.starts_with(
+      substitutes_section(["Storm: Zoe joins", "Echo: no standby helps"]) + "Withdrawn\n  Echo: "
+    )
+    expect printed.contains("    cast: Dev\n\nAmended\n")
+    expect printed.contains("\n  Tides: Teen Duet/Trio, age 12\n")
+    expect printed.ends_with("\nThe team gets back 55.00.\n")
+    expect run_with(standbys_named(["Zoe"]), "--json").stdout.contains(`"Echo": []`)
+  })
+}
+
+test "a standby only takes the routines that they're listed for" with scenarios {
+  with_example(() => {
+    add_lark()
+    printed = run_with(`[{"dancer": "Zoe", "routines": ["Echo"]}]`).stdout
+    expect printed.starts_with(
+      substitutes_section(["Storm: no standby helps", "Echo: Zoe joins"])
+        + "Amended\n  Storm: Junior Small Group, age 11\n"
+    )
+    expect printed.ends_with("\nThe team owes 17.50.\n")
+  })
+}
+
+test "two standbys join one routine, and another needs nobody" with scenarios {
+  with_example(() => {
+    add_uma()
+    changes = [
+      `{"type": "leave", "dancer": "Mia", "routine": "Storm"}`,
+      `{"type": "leave", "dancer": "Ava"}`,
+      `{"type": "leave", "dancer": "Dev", "routine": "Wren"}`,
+      `{"type": "leave", "dancer": "Bea", "routine": "Tides"}`,
+    ]
+    write_file("changes", one_change("2027-01-20", changes.join(", ")))
+    printed = run_with(standbys_named(["Uma", "Elin", "Zoe"])).stdout
+    expect printed.starts_with(
+      substitutes_section(["Storm: Uma and Zoe join", "Tides: needs nobody"])
+        + "Withdrawn\n  Wren: "
+    )
+    expect printed.contains("\nAmended\n  Storm: Teen Large Group, age 12\n")
+    expect printed.contains("\n    cast: Bea, Cleo, Dev, Elin, Uma, Zoe\n")
+    expect not printed.contains("No longer eligible")
+    expect printed.ends_with("\nThe team gets back 80.00.\n")
+  })
+}
+
+test "after the deadline nobody is picked, and that's no refusal" with scenarios {
+  with_example(() => {
+    write_file("changes", one_change("2027-02-16", `{"type": "leave", "dancer": "Mia"}`))
+    first_section = substitutes_section([
+      "Storm: too late for substitutes",
+      "Echo: too late for substitutes",
+      "Tides: too late for substitutes",
+    ])
+    rest = run_command("rules team changes").stdout
+    expect run_with(standbys_named(["Zoe"])) == CommandResult { stdout: first_section + rest }
+    expect rest.ends_with("\nThe team owes 20.00.\n")
+  })
+}
+
+test "an empty list of standbys helps nobody" with scenarios {
+  with_example(() => {
+    expect run_with("[]").stdout
+      == substitutes_section(["Storm: no standby helps", "Echo: no standby helps"]) + example_report
+  })
+}
+
+test "if no routine is short, there's no section on substitutes" with scenarios {
+  with_example(() => {
+    write_file("changes", one_change("2027-01-20", mia_for_zoe))
+    expect run_with(standbys_named(["Ava"])) == run_command("rules team changes")
+    expect run_with(standbys_named(["Ava"]), "--json").stdout.contains(`"substitutes": {}`)
+  })
+}
+
+test "bad standbys are refused" with scenarios {
+  with_example(() => {
+    expect run_with(standbys_named(["Zoe", "Zoe"])) == refusal("standby 2: Zoe is listed twice")
+    expect run_with(`[{"dancer": "Zoe", "routine": "Echo"}]`).exit_code == 1
+    expect run_command("rules team changes --standbys missing").exit_code == 2
+
+    write_file("changes", one_change("2027-02-16", ""))
+    expect run_with(standbys_named(["Uma"])) == refusal("standby 1: Uma isn't on the team")
   })
 }

@@ -1,14 +1,15 @@
 // Writes an amendment for a coach to read.
-import dance_entries { Amendment, Category, Charge, Limit, LostAward, Money, Reason, Routine }
+import dance_entries { Amendment, Category, Charge, Limit, LostAward, Money, Pick, Reason, Routine }
 import printf
 import unicode
 
-pub fn render(amendment: Amendment) -> Text {
+pub fn render(amendment: Amendment, picks: Map<Text, Pick> = Map()) -> Text {
   affected = amendment.routines.filter(routine => routine.is_affected())
   withdrawn = affected.filter(routine => routine.after is :withdrawn(_))
   amended = affected.filter(routine => routine.after is :qualifies(_))
   unchanged = amendment.routines.filter(routine => not routine.is_affected())
   sections = [
+    section("Substitutes", picks.map(pick_line)),
     section("Withdrawn", withdrawn.flat_map(routine_lines)),
     section("Amended", amended.flat_map(routine_lines)),
     section("Unchanged", unchanged.map(headline)),
@@ -24,6 +25,15 @@ pub fn render(amendment: Amendment) -> Text {
 fn section(heading: Str, lines: [Text]) -> Text {
   if lines.is_empty() { return "" }
   "{heading}\n" + lines.map(line => "  {printf.replace_control_chars(line)}\n").join("")
+}
+
+fn pick_line(title: Text, pick: Pick) -> Text {
+  "{title}: " + match pick {
+    :joining(names) => names.join(" and ") + if names.size == 1 { " joins" } else { " join" }
+    :needs_nobody => "needs nobody"
+    :too_late => "too late for substitutes"
+    :no_standby_helps => "no standby helps"
+  }
 }
 
 fn headline(routine: Routine) -> Text {

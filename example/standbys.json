@@ -1,0 +1,4 @@
+[
+  {"dancer": "Zoe"},
+  {"dancer": "Elin", "routines": ["Echo", "Tides"]}
+]

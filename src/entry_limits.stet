@@ -86,7 +86,7 @@ pub spec fn applies_to(rules: Rules, team: Team, cast: [Text], limit: Limit, all
   }
 }
 
-fn places(cast: [Text], standing: Standing) -> Set<Limit> {
+pub fn places(cast: [Text], standing: Standing) -> Set<Limit> {
   claim every limit: Limit { result.has(limit) == counts_toward(cast, standing, limit) }
 
   var needed = Set<Limit>()
@@ -101,16 +101,20 @@ fn places(cast: [Text], standing: Standing) -> Set<Limit> {
 }
 
 // How many places are taken under each limit.
-type Tally { counts: Map<Limit, Size> = Map() }
+pub data Tally { counts: Map<Limit, Size> = Map() }
 
 fn Tally.count(self, limit: Limit) -> Size { @counts.get(limit) else 0 }
 
-fn Tally.add(edit self, needed: Set<Limit>) {
+pub fn Tally.add(edit self, needed: Set<Limit>) {
   claim every limit: Limit {
     @count(limit) == (old self).count(limit) + if needed.has(limit) { 1 } else { 0 }
   }
 
   for limit in needed { @counts.get_or_insert(limit, 0) += 1 }
+}
+
+pub fn Tally.is_full(self, rules: Rules, limit: Limit) -> Bool {
+  rules.max_entries(limit) is some(allowed) and @count(limit) >= allowed
 }
 
 // Returns the first of these limits that has no place left, and how many entries it allows.

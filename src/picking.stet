@@ -3,6 +3,7 @@ import ./amendments { Amendment, Request, amend, routines_after }
 import ./deadlines
 import ./organizer { Rules }
 import ./outcomes { Outcome }
+import ./prospects { Prospects }
 import ./roster { Change, Join }
 import ./routines { Routine }
 import ./standbys { Standby, validate }
@@ -57,8 +58,13 @@ data Plan { changes: List<Change>, outcome: Outcome }
 // Adds the best choice for the short routine at `index`, which may be nobody.
 fn Plan.with_best_choice(self, rules: Rules, team: Team, index: Int, available: [Standby]) -> Plan {
   routine = @outcome.routines[index]
-  var best = self
-  for names in choices_for(routine, available) {
+  choices = choices_for(routine, available)
+  if choices.is_empty() { return self }
+
+  var best = self, prospects = Prospects(rules, team, @outcome, index)
+  for names in choices {
+    if not prospects.is_worth_trying(names, best.outcome.rank(index)) { continue }
+
     joins = names.map(dancer => Change.join(Join { dancer, routine: routine.entry.title }))
     changes = @changes + joins
     outcome = Outcome(rules, routines_after(rules, team, changes))

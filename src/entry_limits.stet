@@ -128,7 +128,7 @@ fn Tally.first_full(self, rules: Rules, needed: Set<Limit>) -> (Limit, Size)? {
   none
 }
 
-fn needs_of(routine: Routine) -> List<Need> {
+pub fn needs_of(routine: Routine) -> List<Need> {
   paid_for = places(routine.entry.cast, routine.before)
   places(routine.cast, routine.after).map(limit => Need { limit, is_paid_for: paid_for.has(limit) })
 }

@@ -95,6 +95,12 @@ fn Contest.survivors(take self, all_routines: List<Int>) -> List<Bool> {
   survives
 }
 
+// Says just which routines go on, given their needs.
+pub fn survivors_for(rules: Rules, take needs: List<List<Need>>) -> List<Bool> {
+  all_routines = List.filled_by(needs.size, routine => routine)
+  Contest(rules, needs).survivors(all_routines)
+}
+
 // Rules on each routine, given its needs.
 pub fn rulings_for(rules: Rules, take needs: List<List<Need>>) -> List<Ruling> {
   all_routines = List.filled_by(needs.size, routine => routine)

@@ -5,16 +5,21 @@
 //    nothing unless its routine goes on, in places that the other survivors leave free.
 // 2. At best, the routines that would then fit all go on too. More survivors never lose more
 //    awards.
-// 3. Only the limits that are short of places decide who goes on. So two choices have the same rank
-//    if they give the routine the same shape, and ask for the same of those places.
-import ./entry_limits { Tally, places }
-import ./organizer { Limit, Rules }
+// 3. Only the limits that are short of places decide who goes on. So two choices that give the
+//    routine the same shape have the same rank if they ask for the same of those places, or if the
+//    contest for them has the same winners.
+import ./entry_limits { Tally, needs_of, places }
+import ./organizer { Limit, Rules, Standing }
 import ./outcomes { Outcome, Rank }
+import ./precedence { Need }
 import ./routines { Routine }
 import ./teams { Team }
 
 // All that an award asks of a routine.
 data Shape { size: Text, division: Text, dancers: Int }
+
+// Another routine that needs a place under some limit.
+data Rival { index: Int, is_paid_for: Bool }
 
 // What can be hoped for the short routine at `index`.
 pub type Prospects {
@@ -22,27 +27,36 @@ pub type Prospects {
   team: read Team,
   with_nobody: read Outcome,
   index: Int,
-  taken: Tally = Tally {},              // The places of the other routines that go on.
-  wanted: Tally = Tally {},             // Those, and the places that `shut_out` would need.
+  taken: Tally = Tally {},  // The places of the other routines that go on.
   shut_out: Map<Int, Routine> = Map(),  // The others that are over a limit, as if they weren't.
+  rivals: Map<Limit, List<Rival>> = Map(),  // For each limit whose places the others all want.
+  overbooked: Set<Limit> = Set(),  // Those of the limits that are short even without this routine.
   best_ranks: Map<Shape, Rank?> = Map(),
-  tried: Set<(Shape, List<Limit>)> = Set(),
+  seen_needs: Set<(Shape, List<Limit>)> = Set(),
+  seen_survivors: Set<(Shape, List<Bool>)> = Set(),
 }
 
 pub fn Prospects.new(rules: Rules, team: Team, with_nobody: Outcome, index: Int) -> Prospects {
   proved require rules.is_unambiguous()
 
   var prospects = Prospects { rules, team, with_nobody, index }
+  var demand = Map<Limit, List<Rival>>()
   for other, routine in with_nobody.routines {
     if other == index { continue }
-    standing = rules.classify(team.births(routine.cast))
-    needed = places(routine.cast, standing)
-    prospects.wanted.add(needed)
-    if routine.after is :qualifies(_) {
-      prospects.taken.add(needed)
-    } else if standing is :qualifies(_) {
-      prospects.shut_out[other] = Routine { ..routine, after: standing }
+    hopeful = Routine { ..routine, after: rules.classify(team.births(routine.cast)) }
+    for need in needs_of(hopeful) {
+      demand.get_or_insert(need.limit, [])
+        .push(Rival { index: other, is_paid_for: need.is_paid_for })
     }
+
+    prospects.taken.add(places(routine.cast, routine.after))
+    if hopeful.after != routine.after { prospects.shut_out[other] = hopeful }
+  }
+
+  for limit, rivals in demand {
+    allowed = rules.max_entries(limit) else continue
+    if rivals.size >= allowed { prospects.rivals[limit] = rivals }
+    if rivals.size > allowed { prospects.overbooked.add(limit) }
   }
 
   prospects
@@ -60,16 +74,33 @@ pub fn Prospects.is_worth_trying(edit self, joiners: [Text], to_beat: Rank) -> B
     dancers: routine.cast.size + joiners.size,
   }
 
-  if not @best_ranks.has(shape) {
-    recast = Routine { ..routine, cast: routine.cast + joiners, after: standing }
-    @best_ranks[shape] = @best_rank(recast)
-  }
-
+  if not @best_ranks.has(shape) { @best_ranks[shape] = @best_rank(@recast(joiners, standing)) }
   if not (@best_ranks[shape] is some(rank) and rank < to_beat) { return false }
 
   asked = places(joiners, standing)
   if not has_room(@rules, @taken, asked) { return false }
-  @tried.add((shape, asked.keys().filter(limit => @wanted.is_full(@rules, limit))))
+
+  @seen_needs.add((shape, asked.keys().filter(limit => @rivals.has(limit))))
+    and @seen_survivors.add((shape, @survivors(@recast(joiners, standing))))
+}
+
+fn Prospects.recast(self, joiners: [Text], standing: Standing) -> Routine {
+  routine = @with_nobody.routines[@index]
+  Routine { ..routine, cast: routine.cast + joiners, after: standing }
+}
+
+// Holds the contest for just the places that are short, which is far quicker than a whole outcome.
+fn Prospects.survivors(self, recast: Routine) -> List<Bool> {
+  var needs = List.filled(@with_nobody.routines.size, List<Need>()), contested = copy @overbooked
+  needs[@index] = needs_of(recast).filter(need => @rivals.has(need.limit))
+  for need in needs[@index] { contested.add(need.limit) }
+  for limit in contested {
+    for rival in @rivals[limit] {
+      needs[rival.index].push(Need { limit, is_paid_for: rival.is_paid_for })
+    }
+  }
+
+  precedence.survivors_for(@rules, needs)
 }
 
 // Returns the best rank that a choice could have if it gives the routine the shape of `recast`, or

@@ -21,6 +21,7 @@ def example_rules(per_dancer=None, juniors=None, teens=None):
     rules["max_entries_per_dancer"] = per_dancer
     rules["divisions"]["Junior"]["max_entries"] = juniors
     rules["divisions"]["Teen"]["max_entries"] = teens
+    rules["awards"]["Any"] = {}
     return rules
 
 
@@ -39,6 +40,18 @@ def mixed_team():
     random.seed(1)
     years = {name: 2009 + number % 9 for number, name in enumerate(standbys)}
     return team_of(years, [random.sample(standbys, 1 + number % 12) for number in range(ROUTINES)])
+
+
+def waiting_team():
+    """Every routine drops to Junior, and two standbys would bring one of the first half back to
+    Teen. The standbys are all in the second half, which waits for a place in Junior."""
+    casts = [[f"junior {number}.{position}" for position in range(6)] for number in range(ROUTINES)]
+    years = {name: 2016 for cast in casts for name in cast} | dict.fromkeys(standbys, 2009)
+    for number, name in enumerate(standbys):
+        partners = [f"partner {number}.{position}" for position in range(6)]
+        years |= dict.fromkeys(partners, 2016)
+        casts[-1 - number % (ROUTINES // 2)] += [name] + partners
+    return team_of(years, casts)
 
 
 def run(rules, team, request, standby_list=None):
@@ -88,3 +101,4 @@ def check(label, rules, team):
 check("no limits", example_rules(), mixed_team())
 check("busy standbys", example_rules(per_dancer=9), mixed_team())
 check("full divisions", example_rules(per_dancer=9, juniors=10, teens=30), mixed_team())
+check("a waiting list", example_rules(per_dancer=1, juniors=ROUTINES // 2), waiting_team())

@@ -1,7 +1,7 @@
 import ./organizer { Award }
 import ./deadlines { Deadline }
 import ./samples { born_aged, date, early, joins, leaves, sample_rules, sample_team, swaps }
-import ./teams { Dancer }
+import ./teams { Dancer, Entry }
 
 // The sample team with more spares. Gus and Hal are 12, Ida is 17 and Jo is 9.
 fn team_with_spares() -> Team {
@@ -75,4 +75,35 @@ test "after the deadline nobody is picked, and a routine may still need nobody" 
   rules.deadlines = [Deadline { after: date("2026-12-31"), allows_substitutes: false }]
   expect picks(rules, [leaves("Ann"), leaves("Di", "Echo")], "Gus")
     == Map.of_pairs([("Storm", Pick.needs_nobody), ("Echo", Pick.too_late)])
+}
+
+// Each dancer has one entry, and Junior has one place. Eve's dropout moves Echo there, so that Lark
+// and Wren wait behind it. A standby who takes Echo back to Teen lets one of them go on.
+fn echo_pick(changes: List<Change>, favorites: [Str]) -> Pick {
+  var rules = sample_rules(), team = team_with_spares()
+  rules.max_entries_per_dancer = 1
+  rules.divisions["Junior"].max_entries = 1
+  rules.awards["Any"] = Award {}
+  for name in ["Kit", "Lou", "Max"] {
+    team.dancers[name] = Dancer { family: name, born: born_aged(14) }
+  }
+
+  team.dancers["Ned"] = team.dancers["Jo"]
+  team.entries = [
+    Entry { title: "Echo", cast: ["Ann", "Eve"], paid: 150 },
+    Entry { title: "Lark", cast: ["Kit", "Gus"], paid: 150 },
+    Entry { title: "Wren", cast: ["Lou", "Hal"], paid: 150 },
+  ]
+  to_junior: List<Change> = [leaves("Eve"), swaps("Gus", "Jo"), swaps("Hal", "Ned")]
+  request = Request { submitted: early, changes: to_junior + changes }
+  pick_substitutes(rules, team, request, favorites.map(dancer => Standby { dancer })).picks["Echo"]
+}
+
+test "a standby isn't picked if the routine that would then go on has paid for them" {
+  expect echo_pick([], ["Kit", "Lou"]) == :joining(["Lou"])
+}
+
+test "of two standbys who would save different routines, the favorite is picked" {
+  expect echo_pick([swaps("Kit", "Max")], ["Max", "Ida"]) == :joining(["Max"])
+  expect echo_pick([swaps("Kit", "Max")], ["Ida", "Max"]) == :joining(["Ida"])
 }

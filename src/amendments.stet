@@ -155,6 +155,14 @@ pub fn amend(rules: Rules, team: Team, request: Request) -> Amendment {
     every _, dancer in team.dancers { not dancer.family.is_blank() }
   }
 
+  // Picking substitutes can foresee the routines and the lost awards, without working out the
+  // money.
+  claim if succeeds {
+    team.is_sound(rules.age.on)
+      and result.routines == routines_after(rules, team, request.changes)
+      and result.lost_awards == lost_awards(rules, result.routines)
+  }
+
   // Sound rules and teams aren't refused, and nor is a substitute who is in time.
   claim (fails RulesError(_)) == not rules.is_sound()
   claim if fails TeamError(_) { not team.is_sound(rules.age.on) }

@@ -10,8 +10,21 @@ pub fn Outcome.new(rules: Rules, take routines: List<Routine>) -> Outcome {
   Outcome { lost_awards: awards.lost_awards(rules, routines), routines }
 }
 
-// Whether every routine that goes on in `other` still does, and no further award is lost.
+// Every routine that goes on in `other` still does, and no further award is lost.
+pub spec fn Outcome.does_no_harm(self, other: Outcome) -> Bool {
+  (every index, routine in other.routines {
+    if routine.after is :qualifies(_) {
+      index < @routines.size and @routines[index].after is :qualifies(_)
+    }
+  })
+    and (every loss in @lost_awards {
+      any anyway in other.lost_awards { anyway.award == loss.award and anyway.title == loss.title }
+    })
+}
+
 pub fn Outcome.is_harmless(self, other: Outcome) -> Bool {
+  claim result == @does_no_harm(other)
+
   for index, routine in other.routines {
     if routine.after is :qualifies(_) and @routines[index].after is :withdrawn(_) { return false }
   }

@@ -35,6 +35,7 @@ pub type Prospects {
   seen_needs: Set<(Shape, List<Limit>)> = Set(),
   seen_survivors: Set<(Shape, List<Bool>)> = Set(),
 }
+  claim @rules.is_unambiguous()
 
 pub fn Prospects.new(rules: Rules, team: Team, with_nobody: Outcome, index: Int) -> Prospects {
   proved require rules.is_unambiguous()

@@ -9,6 +9,14 @@ Standby is Json
 
 internal fn Standby.can_take(self, title: Text) -> Bool { @routines?.has(title) else true }
 
+// This dancer is on standby for this routine.
+pub spec fn has_standby(standbys: [Standby], name: Text, title: Text) -> Bool {
+  any standby in standbys {
+    standby.dancer == name
+      and if standby.routines is some(titles) { titles.has(title) } else { true }
+  }
+}
+
 pub type StandbyMistake =
   | unknown_dancer(Text)
   | listed_twice(dancer: Text)

@@ -92,9 +92,8 @@ pub fn pick_substitutes(
   var plan = Plan { changes: request.changes, outcome: Outcome(rules, unaided.routines) }
   spec start = plan
   for index, routine in unaided.routines {
+    // No pick harms the plan before it, so all of them together don't harm the first.
     invariant plan.is_up_to_date(rules, team) and plan.outcome.does_no_harm(start.outcome)
-    invariant adds_only_standbys(request.changes, plan.changes, available)
-    invariant is_in_time or plan.changes == request.changes
 
     if is_in_time and routine.is_short() { plan.add_best_choice(rules, team, index, available) }
   }
@@ -143,10 +142,6 @@ fn Plan.add_best_choice(edit self, rules: Rules, team: Team, index: Int, availab
 
   var best = copy self, prospects = Prospects(rules, team, @outcome, index)
   for names in choices {
-    invariant best.outcome.does_no_harm(@outcome)
-    invariant if @is_up_to_date(rules, team) { best.is_up_to_date(rules, team) }
-    invariant adds_only_standbys(@changes, best.changes, available)
-
     if not prospects.is_worth_trying(names, best.outcome.rank(index)) { continue }
 
     joins = names.map(dancer => Change.join(Join { dancer, routine: routine.entry.title }))

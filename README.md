@@ -1,6 +1,6 @@
 # Dance entries after dropouts
 
-A library, and a small command, for a coach whose dancers leave or swap after the competition entries are paid. It reclassifies the routines, withdraws and reports any that no longer qualify, notices lost eligibility for overall awards, and works out the organizer's charges and each family's difference.
+A library, and a small command, for a coach whose dancers leave or swap after the competition entries are paid. It reclassifies the routines, withdraws and reports any that no longer qualify, notices lost eligibility for overall awards, and works out the organizer's charges and each family's difference. It can also pick substitutes from a list of standbys.
 
 ## The command
 
@@ -36,6 +36,32 @@ The routine that newly asks for a place gives way, and among those the one that 
 
 Routines can also wait for each other's places, as when two duets each borrow a dancer from the other. **Then one of them may lose a place that it paid for, or lose to a routine that you listed later,** even where another choice would have avoided that. Such a request isn't refused, so read the withdrawals before you send it in. To try for another outcome, reorder the entries or alter the changes, and run it again.
 
+## Picking substitutes
+
+    tmp/dance-entries example/rules.json example/team.json example/changes.json --standbys example/standbys.json
+
+The **standbys** are a list, favorite first, which may be empty. Each has a `dancer`, and the `routines`? that they can take if that isn't all of them. A dancer who isn't on the team or is listed twice is refused, and so is an unknown title or an empty list of routines.
+
+Your changes are made first. A routine is then *short* if it has fewer dancers than its paid cast, but at least one. Each short routine gets nobody, one standby or two, and never more than it's short by. Anyone in its cast is passed over, and so is anyone whom your changes take out of any routine. A choice is dropped if it would withdraw any routine, or lose any routine an award, that picking nobody wouldn't. Of the rest, the best is found by these tests in turn:
+
+1. The routine goes on.
+2. It goes on in the size and division that were paid for.
+3. The team has the fewest lines under "No longer eligible".
+4. The fewest standbys join.
+5. They come earliest in your list, by the first and then the second.
+
+The routines are taken once each, in the entries' order, so **an earlier routine can use up a standby whom a later one needed.** To keep a standby for the later one, give them a list of `routines`. After the deadline for substitutes, nobody is picked.
+
+The result is that of your changes followed by the picks, as joins. The report begins with "Substitutes", where each short routine's line says who joins, or else:
+
+| | |
+|-|-|
+| `needs nobody` | It ends up in its paid size and division, and loses no award. |
+| `too late for substitutes` | It doesn't, and the deadline has passed. |
+| `no standby helps` | It doesn't, and no choice was better than nobody. |
+
+The JSON gains `substitutes`, which has the names picked for each short routine, and `request`, which is your changes with the joins added, ready to save as a changes file.
+
 ## The library
 
 In your own project, run `stet add DIR studio/dance_entries`, where DIR is this folder. Then call `amend`, which uses no files and no clock. Its arguments are plain records with the fields above, and dance_entries.stet lists their types.
@@ -54,6 +80,8 @@ pub fn print_cost_of_injury(rules: Rules, team: Team, dancer: Text, today: Date)
 
 It fails with a `RulesError`, a `TeamError`, a `ChangeError`, a `LateSubstitute` or `TooLarge`, each of which prints as a sentence.
 
+`pick_substitutes(rules, team, request, standbys)` returns a `Substitution`, with the `picks` by title, the `request` that has their joins, and its `amendment`. It can also fail with a `StandbyError`.
+
 ## What's proved
 
 For every result that `amend` returns:
@@ -70,7 +98,16 @@ For every result that `amend` returns:
 
 Three kinds of refusal are proved to have a cause. Rules are refused just if their categories overlap, or an award has an empty list or names a category that doesn't exist. A team is refused only for a repeated title, a birth after the age date, a blank family, or a cast that's empty or has a stranger or a dancer twice. A substitute is refused as late only if someone does join after the deadline.
 
-The proofs are about one call, and don't rule out a panic or a call that never ends. They stop at `amend`, so they don't cover reading the files or printing the report.
+For every result that `pick_substitutes` returns:
+
+- **The request.** It's yours, with the same date, followed only by joins. The amendment is just what `amend` returns for it, so all of the above holds. Each pick names just the dancers whom those joins add to its routine.
+- **No harm.** Every routine that would go on without the picks still goes on, and no award is lost that would have been kept.
+- **Who is picked.** Nobody who isn't on standby for that routine, or whom your changes take out of a routine, and nobody after the deadline.
+- **The standbys.** No result comes from a list with one of the four mistakes above, and no other list is refused as having one.
+
+Picking nobody would meet all of that. That the best choice is found is only tested.
+
+The proofs are about one call, and don't rule out a panic or a call that never ends. They stop at those two calls, so they don't cover reading the files or printing the report.
 
 ## What's only tested
 
@@ -80,9 +117,11 @@ The proofs are about one call, and don't rule out a panic or a call that never e
   - that the limit given as the reason is one where the routine lost its place
   - that a forfeit is divided in proportion to the refunds
   - that nobody gets back more than they paid over several requests in a row
+- Against trying every choice with `amend`, on generated competitions: which routines are short, that each gets the best choice or the right reason for none, and that picking causes no refusal. The program skips the choices that can't win, as src/prospects.stet explains. The `request` is also saved as JSON, read back and sent in.
 - By reading the printed report back, on generated competitions and on the large one below: that it shows every withdrawal and every lost award, and every family's amount and dancer's share to the cent, so that its families add up to its team line.
-- By examples: the order among routines that want each other's places, that the first dancer with a blank family is the one named, the wording of refusals, the report and the JSON.
+- By examples: the order among routines that want each other's places, that the first dancer with a blank family, or the first bad standby, is the one named, the wording of refusals, the report and the JSON.
 - Through the built program: 5,000 routines with 500 dropouts, which take under a second. The time grows with the square of the number of routines that all wait for each other's places.
+- Through the built program: picking for 80 short routines from 60 standbys, which takes under five seconds on four teams, and usually under one. It's slowest when many routines are over a limit. The time grows with the square of the number of routines, so 2,000 take about a minute.
 - From another project, which adds the library and builds the command on it.
 
 A `Charge` is also checked at run time, so that its figures add up even when it's read from JSON.

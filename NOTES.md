@@ -1,8 +1,7 @@
 # Notes
 
 ## Open questions for the owner
-1. Should a standby be passed over if your changes take them out of a routine and then put them back? For now they are: anyone who is the `dancer` of a leave or a swap is never picked, even though elsewhere only a request's net effect counts.
-2. Should the picks also protect an award that a routine only became eligible for through your changes? For now they don't: an award is "kept" only if the routine was eligible as it was paid for, as under "No longer eligible".
+1. With `leavers_pay_change_fee`, who should pay when a leaver's refund is less than their part of the change fee, as it often is once refunds have ended? Taking all of it would charge them for a routine that they left, against rule 5. For now they lose just their refund, and the new cast shares the rest, even if another leaver has a cent of refund to spare.
 
 ## Rules that must always hold
 1. Every surviving routine fits exactly one size category and one age division, by exact ages and the organizer's rounding.
@@ -17,6 +16,8 @@
 10. Picked substitutes never do harm: every routine that would go on without them still goes on, and no award is lost that would have been kept.
 11. Nobody is picked who isn't on standby for that routine, whom the coach's changes took out of a routine, or after the deadline for substitutes.
 12. Sent in with no standbys, the `request` that comes with the picks gives the same entries, lost awards, charges and family amounts.
+13. `leavers_pay_change_fee` only changes who pays. The entries, withdrawals, lost awards, organizer's charges, team's amount and picks are the same with it as without.
+14. Nobody who is in a routine's new cast pays more for that routine because of `leavers_pay_change_fee`.
 
 ## Other rules
 - An exact age is whole years plus the part of a year since the last birthday, to the day, on the organizer's date. Only the average is rounded. The organizer may choose whole years instead.
@@ -36,8 +37,10 @@
 - A forfeit comes out of the refunds, so it's borne by the dancers who would have had that money back, and not by the whole team.
 - The refund percentage applies to each routine's overpayment on its own, and the refund is rounded down to the cent.
 - The change fee is charged once for each routine that goes on with a different cast, and never for a withdrawal.
-- The old cast is taken to have paid equally, and the new cast shares the new fee and the change fee equally. Odd cents go to those listed first.
+- The old cast is taken to have paid equally, and the new cast shares the new fee equally, and whatever leavers don't pay of the change fee. Odd cents go to those listed first.
 - So a dancer who leaves can get money back after refunds have ended, from a substitute or from teammates whose shares rose.
+- With `leavers_pay_change_fee`, a routine's change fee only comes out of refunds for that routine, and never out of what its leavers or their sisters get back for another.
+- `leavers_pay_change_fee` can't be `null`. The `request` that comes with the picks has the field if it's true, and its JSON leaves it out otherwise.
 - A withdrawn routine's refund goes to the cast that paid for it, and a substitute owes nothing for it.
 - The standbys are checked after the changes, even if no routine is short or the deadline has passed, and the first bad one is named. A routine that's named twice in one standby's `routines` is accepted.
 - An empty list of standbys still gives the section "Substitutes", and the JSON's `substitutes` and `request`. Without the option there are none of these.

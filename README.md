@@ -42,7 +42,7 @@ Routines can also wait for each other's places, as when two duets each borrow a 
 
 The **standbys** are a list, favorite first, which may be empty. Each has a `dancer`, and the `routines`? that they can take if that isn't all of them. A dancer who isn't on the team or is listed twice is refused, and so is an unknown title or an empty list of routines.
 
-Your changes are made first. A routine is then *short* if it has fewer dancers than its paid cast, but at least one. Each short routine gets nobody, one standby or two, and never more than it's short by. Anyone in its cast is passed over, and so is anyone whom your changes take out of any routine. A choice is dropped if it would withdraw any routine, or lose any routine an award, that picking nobody wouldn't. Of the rest, the best is found by these tests in turn:
+Your changes are made first. A routine is then *short* if it has fewer dancers than its paid cast, but at least one. Each short routine gets nobody, one standby or two, and never more than it's short by. Anyone in its cast is passed over, and so is anyone whom your changes take out of any routine, even if they then put that dancer back. A choice is dropped if it would withdraw any routine, or lose any routine an award, that picking nobody wouldn't. That protects only the awards that a routine had as it was paid for, and not one that your changes newly made it eligible for. Of the rest, the best is found by these tests in turn:
 
 1. The routine goes on.
 2. It goes on in the size and division that were paid for.

@@ -13,7 +13,11 @@ import ./routines { Routine, reclassify }
 import ./teams { Entry, Team, TeamError }
 
 // Roster changes that are sent to the organizer together.
-pub data Request { submitted: Date, changes: List<Change> }
+pub data Request {
+  submitted: Date,
+  changes: List<Change>,
+  leavers_pay_change_fee: Bool = false,  // Take a routine's change fee out of its leavers' refunds.
+}
 
 pub data Amendment {
   entries: List<Entry>,     // The surviving entries, as they stand once the charges are settled.
@@ -25,7 +29,7 @@ pub data Amendment {
   families: Balances,      // Each family's part of the team's adjustment.
 }
 
-Request is Json
+Request is Json { omits_defaults = true }
 Amendment is Json
 
 pub data LateSubstitute { title: Text, dancer: Text }
@@ -125,7 +129,7 @@ pub fn amend(rules: Rules, team: Team, request: Request) -> Amendment {
   claim if succeeds {
     changed = result.routines.filter(routine => not routine.is_unchanged())
     every index, routine in changed {
-      divides_fairly(result.shares, routine, result.charges[index])
+      divides_fairly(result.shares, routine, result.charges[index], request.leavers_pay_change_fee)
     }
   }
 
@@ -183,9 +187,14 @@ pub fn amend(rules: Rules, team: Team, request: Request) -> Amendment {
 
   affected = routines.filter(routine => routine.is_affected())
   charges = affected.map(routine => charge_for(rules, terms, routine))
-  shares = shares_of(team, affected, charges)
+  shares = shares_of(team, affected, charges, request.leavers_pay_change_fee)
   prove every index, routine in affected { harm_nobody(shares, routine) } by {
-    families.fair_shares_harm_nobody(shares, routine, charges[index])
+    families.fair_shares_harm_nobody(
+      shares,
+      routine,
+      charges[index],
+      request.leavers_pay_change_fee,
+    )
   }
 
   Amendment {

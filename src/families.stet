@@ -11,17 +11,17 @@ pub data Share { title: Text, dancer: Text, family: Text, adjustment: Money }
 pub type Balances = Map<Text, Money>
 
 // A dancer's cents of an amount that a cast shares equally. Odd cents go to those listed first.
-pub spec fn equal_part(amount: Amount, cast: [Text], name: Text) -> Int {
+pub spec fn equal_part(cents: Int, cast: [Text], name: Text) -> Int {
   position = cast.find(name) else return 0
-  amount.units / cast.size + if position < amount.units % cast.size { 1 } else { 0 }
+  cents / cast.size + if position < cents % cast.size { 1 } else { 0 }
 }
 
-// A dancer owes their part of the new fee and the change fee, less their part of what was paid. If
-// the fee leaves them a refund, some or all of that may be forfeited.
+// Before the change fee, a dancer owes their part of the new fee, less their part of what was paid.
+// If that leaves them a refund, some or all of it may be forfeited.
 pub spec fn is_own_part(cents: Int, name: Text, routine: Routine, charge: Charge) -> Bool {
-  due = equal_part(charge.fee, routine.cast, name)
-    - equal_part(charge.paid, routine.entry.cast, name)
-  forfeited = cents - due - equal_part(charge.change_fee, routine.cast, name)
+  due = equal_part(charge.fee.units, routine.cast, name)
+    - equal_part(charge.paid.units, routine.entry.cast, name)
+  forfeited = cents - due
   0 <= forfeited <= max(-due, 0)
 }
 
@@ -47,7 +47,7 @@ fn spread_evenly(edit balances: Balances, posting: Posting, amount: Amount, name
   claim if succeeds {
     every name: Text {
       cents_of(balances, name)
-        == cents_of(old balances, name) + posting.sign * equal_part(amount, names, name)
+        == cents_of(old balances, name) + posting.sign * equal_part(amount.units, names, name)
     }
   }
 
@@ -60,7 +60,7 @@ fn spread_evenly(edit balances: Balances, posting: Posting, amount: Amount, name
       == (old balances).values().sum().units
         + posting.sign * (cents_each * index + min(index, odd_cents))
     invariant every other: Text {
-      posted = if names[..index].has(other) { equal_part(amount, names, other) } else { 0 }
+      posted = if names[..index].has(other) { equal_part(amount.units, names, other) } else { 0 }
       cents_of(balances, other) == cents_of(old balances, other) + posting.sign * posted
     }
 
@@ -105,6 +105,43 @@ fn forfeit(edit balances: Balances, amount: Amount) {
   }
 }
 
+// A payer's equal part of a fee, or their whole refund if that's less.
+spec fn deduction(balances: Balances, fee: Amount, payers: [Text], name: Text) -> Int {
+  min(equal_part(fee.units, payers, name), max(-cents_of(balances, name), 0))
+}
+
+// Takes equal parts of a fee out of the payers' refunds, so that it never becomes their debt.
+// Returns what the refunds didn't cover.
+fn deduct(edit balances: Balances, fee: Amount, payers: [Text]) -> Amount {
+  proved require payers.all_distinct(name => name)
+
+  claim if succeeds {
+    balances.values().sum().units + result.units == (old balances).values().sum().units + fee.units
+  }
+
+  claim if succeeds {
+    result.units == fee.units - payers.sum(name => deduction(old balances, fee, payers, name))
+  }
+
+  claim if succeeds {
+    every name: Text {
+      cents_of(balances, name)
+        == cents_of(old balances, name) + deduction(old balances, fee, payers, name)
+    }
+  }
+
+  var uncovered = fee
+  for index, name in payers {
+    part = Money.units(fee.units / payers.size + Int(index < fee.units % payers.size))
+    refund = max(-(balances.get(name) else 0), 0)
+    deducted = min(part, refund)
+    post(edit balances, name, deducted)
+    uncovered -= deducted
+  }
+
+  uncovered
+}
+
 // The charge is one that these dancers can share.
 pub spec fn can_share(routine: Routine, charge: Charge) -> Bool {
   routine.entry.cast.size > 0
@@ -114,10 +151,13 @@ pub spec fn can_share(routine: Routine, charge: Charge) -> Bool {
     and charge.forfeited <= max(charge.paid - charge.fee, 0)
 }
 
-fn dancer_balances(routine: Routine, charge: Charge) -> Balances {
+fn balances_before_change_fee(routine: Routine, charge: Charge) -> Balances {
   proved require can_share(routine, charge)
 
-  claim if succeeds { result.values().sum() == charge.adjustment }
+  claim if succeeds {
+    result.values().sum() + charge.change_fee == charge.adjustment
+  }
+
   claim if succeeds {
     every name: Text { is_own_part(cents_of(result, name), name, routine, charge) }
   }
@@ -126,7 +166,45 @@ fn dancer_balances(routine: Routine, charge: Charge) -> Balances {
   spread_evenly(edit balances, :credit, charge.paid, routine.entry.cast)
   spread_evenly(edit balances, :debit, charge.fee, routine.cast)
   forfeit(edit balances, charge.forfeited)
-  spread_evenly(edit balances, :debit, charge.change_fee, routine.cast)
+  balances
+}
+
+// A dancer's cents of the change fee. The new cast shares whatever leavers don't pay.
+spec fn change_fee_part(
+  before: Balances,
+  routine: Routine,
+  fee: Amount,
+  leavers_pay: Bool,
+  name: Text,
+) -> Int {
+  if not leavers_pay { return equal_part(fee.units, routine.cast, name) }
+
+  leavers = routine.entry.cast.filter(dancer => not routine.cast.has(dancer))
+  covered = leavers.sum(leaver => deduction(before, fee, leavers, leaver))
+  deduction(before, fee, leavers, name) + equal_part(fee.units - covered, routine.cast, name)
+}
+
+fn dancer_balances(routine: Routine, charge: Charge, leavers_pay: Bool) -> Balances {
+  proved require can_share(routine, charge)
+
+  claim if succeeds { result.values().sum() == charge.adjustment }
+  claim if succeeds {
+    before = balances_before_change_fee(routine, charge)
+    every name: Text {
+      cents_of(result, name)
+        == cents_of(before, name)
+          + change_fee_part(before, routine, charge.change_fee, leavers_pay, name)
+    }
+  }
+
+  var balances = balances_before_change_fee(routine, charge)
+  left_to_cast = if leavers_pay {
+    deduct(edit balances, charge.change_fee, routine.leavers())
+  } else {
+    charge.change_fee
+  }
+
+  spread_evenly(edit balances, :debit, left_to_cast, routine.cast)
   balances
 }
 
@@ -135,9 +213,21 @@ pub spec fn owed_for(shares: [Share], title: Text, name: Text) -> Int {
   shares.sum(it => if it.title == title and it.dancer == name { it.adjustment.units } else { 0 })
 }
 
-pub spec fn divides_fairly(shares: [Share], routine: Routine, charge: Charge) -> Bool {
+// The new fee and any forfeit are divided first, in the same way whoever pays the change fee.
+pub spec fn divides_fairly(
+  shares: [Share],
+  routine: Routine,
+  charge: Charge,
+  leavers_pay: Bool,
+) -> Bool {
+  if not can_share(routine, charge) { return false }
+
+  before = balances_before_change_fee(routine, charge) catch _ { return false }
   every name: Text {
-    is_own_part(owed_for(shares, charge.title, name), name, routine, charge)
+    is_own_part(cents_of(before, name), name, routine, charge)
+      and owed_for(shares, charge.title, name)
+        == cents_of(before, name)
+          + change_fee_part(before, routine, charge.change_fee, leavers_pay, name)
   }
 }
 
@@ -152,12 +242,17 @@ pub spec fn harm_nobody(shares: [Share], routine: Routine) -> Bool {
   every name: Text {
     cents = owed_for(shares, entry.title, name)
     still_dances = routine.after is :qualifies(_) and routine.cast.has(name)
-    cents >= -equal_part(entry.paid, entry.cast, name) and (still_dances or cents <= 0)
+    cents >= -equal_part(entry.paid.units, entry.cast, name) and (still_dances or cents <= 0)
   }
 }
 
-pub proof fn fair_shares_harm_nobody(shares: [Share], routine: Routine, charge: Charge) {
-  require not routine.is_unchanged() and divides_fairly(shares, routine, charge)
+pub proof fn fair_shares_harm_nobody(
+  shares: [Share],
+  routine: Routine,
+  charge: Charge,
+  leavers_pay: Bool,
+) {
+  require not routine.is_unchanged() and divides_fairly(shares, routine, charge, leavers_pay)
   require charge.title == routine.entry.title and charge.paid == routine.entry.paid
   require routine.after is :qualifies(_) or (charge.fee == 0 and charge.change_fee == 0)
 
@@ -169,16 +264,16 @@ internal spec fn Share.is_on_own_bill(self, team: Team) -> Bool {
 }
 
 // Shares of zero are left out.
-fn routine_shares(team: Team, routine: Routine, charge: Charge) -> List<Share> {
+fn routine_shares(team: Team, routine: Routine, charge: Charge, leavers_pay: Bool) -> List<Share> {
   proved require can_share(routine, charge)
 
   claim if succeeds { result.sum(share => share.adjustment) == charge.adjustment }
-  claim if succeeds { divides_fairly(result, routine, charge) }
+  claim if succeeds { divides_fairly(result, routine, charge, leavers_pay) }
   claim if succeeds {
     every share in result { share.title == charge.title and share.is_on_own_bill(team) }
   }
 
-  balances = dancer_balances(routine, charge)
+  balances = dancer_balances(routine, charge, leavers_pay)
   shares = balances.map((dancer, adjustment) => {
     Share { title: charge.title, dancer, family: team.dancers[dancer].family, adjustment }
   })
@@ -196,7 +291,12 @@ fn routine_shares(team: Team, routine: Routine, charge: Charge) -> List<Share> {
 }
 
 // Divides up each routine's charge, which is at the same index.
-pub fn shares_of(team: Team, routines: [Routine], charges: [Charge]) -> List<Share> {
+pub fn shares_of(
+  team: Team,
+  routines: [Routine],
+  charges: [Charge],
+  leavers_pay: Bool,
+) -> List<Share> {
   require routines.size == charges.size
   proved require every index, charge in charges { can_share(routines[index], charge) }
   proved require charges.all_distinct(charge => charge.title)
@@ -206,7 +306,7 @@ pub fn shares_of(team: Team, routines: [Routine], charges: [Charge]) -> List<Sha
   }
 
   claim if succeeds {
-    every index, charge in charges { divides_fairly(result, routines[index], charge) }
+    every index, charge in charges { divides_fairly(result, routines[index], charge, leavers_pay) }
   }
 
   claim if succeeds {
@@ -221,7 +321,7 @@ pub fn shares_of(team: Team, routines: [Routine], charges: [Charge]) -> List<Sha
       share.is_on_own_bill(team) and any done in 0..index { charges[done].title == share.title }
     }
 
-    added = routine_shares(team, routines[index], charge)
+    added = routine_shares(team, routines[index], charge, leavers_pay)
     prove every name: Text { owed_for(shares, charge.title, name) == 0 }
     prove every done in 0..index {
       every name: Text { owed_for(added, charges[done].title, name) == 0 }

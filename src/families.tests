@@ -8,10 +8,11 @@ fn adjustments(
   changes: List<Change>,
   refund_percent: Percent = 100,
   change_fee: Amount = 0,
+  leavers_pay: Bool = false,
 ) -> List<Money> {
   var rules = sample_rules()
   rules.deadlines = [Deadline { after: date("2026-12-01"), refund_percent, change_fee }]
-  amend_early(rules, sample_team(), changes).families.values()
+  amend_early(rules, sample_team(), changes, leavers_pay).families.values()
 }
 
 test "sisters share a bill, and those who stay pay the higher rate" {
@@ -28,6 +29,23 @@ test "a forfeit comes out of the refund" {
 
 test "the new cast shares the change fee, with the odd cents on those listed first" {
   expect adjustments([swaps("Cy", "Fay")], change_fee: 0.07) == [0.03, 0.02, -40, 0.01, 40.01]
+}
+
+test "leavers can share the change fee, with the odd cents on those listed first" {
+  changes: List<Change> = [leaves("Cy"), swaps("Bea", "Fay")]
+  expect adjustments(changes, change_fee: 0.07, leavers_pay: true) == [30, -39.96, -39.97, 15, 55]
+}
+
+test "a leaver loses no more than their refund, and the new cast shares the rest" {
+  changes: List<Change> = [swaps("Cy", "Fay")]
+  expect adjustments(changes, change_fee: 40, leavers_pay: true) == [0, 0, 0, 0, 40]
+  expect adjustments(changes, change_fee: 40.01, leavers_pay: true) == [0.01, 0, 0, 0, 40]
+  expect adjustments(changes, change_fee: 50, leavers_pay: true) == [4, 2, 0, 2, 42]
+}
+
+test "a leaver's refund for one routine doesn't pay the change fee of another" {
+  // Eve has 40 of refund for Storm, and 75 for Echo.
+  expect adjustments([leaves("Eve")], change_fee: 60, leavers_pay: true) == [5, 20, 20, 45, 0]
 }
 
 test "a withdrawal refunds those who paid, and not a substitute" {

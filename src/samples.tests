@@ -58,6 +58,11 @@ pub fn joins(dancer: Str, routine: Str) -> Change { :join(Join { dancer, routine
 
 pub const early = Date { year: 2027, month: 1, day: 1 }
 
-pub fn amend_early(rules: Rules, team: Team, changes: List<Change>) -> Amendment {
-  amendments.amend(rules, team, Request { submitted: early, changes })
+pub fn amend_early(
+  rules: Rules,
+  team: Team,
+  changes: List<Change>,
+  leavers_pay_change_fee: Bool = false,
+) -> Amendment {
+  amendments.amend(rules, team, Request { submitted: early, changes, leavers_pay_change_fee })
 }

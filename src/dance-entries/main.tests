@@ -390,3 +390,168 @@ test "bad standbys are refused" with scenarios {
     expect run_with(standbys_named(["Uma"])) == refusal("standby 1: Uma isn't on the team")
   })
 }
+
+fn set_leavers_pay(value: Str) {
+  edit_file("changes", `"submitted"`, `"leavers_pay_change_fee": ` + value + `, "submitted"`)
+}
+
+// Returns the report from its section "Families" on.
+fn bills_in(report: Str) -> Text {
+  (_, bills) = report.cut_text("\nFamilies\n")
+  bills else panic("a report has the families")
+}
+
+test "the leaver can pay the change fees" with scenarios {
+  with_example(() => {
+    set_leavers_pay("true")
+    expect run_command("rules team changes").stdout
+      == example_report.trim_suffix(bills_in(example_report)) + """
+          Lee gets back 125.00
+            Ava owes 5.00 for Storm
+            Mia gets back 27.50 for Storm
+            Mia gets back 37.50 for Echo
+            Mia gets back 65.00 for Tides
+          Okafor owes 5.00
+            Bea owes 5.00 for Storm
+          Novak owes 5.00
+            Cleo owes 5.00 for Storm
+          Rao gets back 32.50
+            Dev owes 5.00 for Storm
+            Dev gets back 37.50 for Echo
+          Berg owes 5.00
+            Elin owes 5.00 for Storm
+          Silva owes 75.00
+            Zoe owes 75.00 for Tides
+
+        The team gets back 67.50.
+
+        """
+  })
+}
+
+test "a dancer who is swapped out is a leaver" with scenarios {
+  with_example(() => {
+    write_file("changes", one_change("2027-01-20", mia_for_zoe))
+    set_leavers_pay("true")
+    expect bills_in(run_command("rules team changes").stdout) == """
+        Lee gets back 65.00
+          Mia gets back 65.00 for Tides
+        Okafor owes nothing
+        Novak owes nothing
+        Rao owes nothing
+        Berg owes nothing
+        Silva owes 75.00
+          Zoe owes 75.00 for Tides
+
+      The team owes 10.00.
+
+      """
+  })
+}
+
+test "a leaver's odd cent goes by the paid cast, and not by the changes" with scenarios {
+  with_example(() => {
+    changes = ["Cleo", "Bea", "Ava"].map(
+      name => `{"type": "leave", "dancer": "` + name + `", "routine": "Storm"}`
+    )
+    write_file("changes", one_change("2027-01-20", changes.join(", ")))
+    set_leavers_pay("true")
+    expect bills_in(run_command("rules team changes").stdout) == """
+        Lee gets back 9.16
+          Ava gets back 34.16 for Storm
+          Mia owes 25.00 for Storm
+        Okafor gets back 34.17
+          Bea gets back 34.17 for Storm
+        Novak gets back 34.17
+          Cleo gets back 34.17 for Storm
+        Rao owes 25.00
+          Dev owes 25.00 for Storm
+        Berg owes 25.00
+          Elin owes 25.00 for Storm
+        Silva owes nothing
+
+      The team gets back 27.50.
+
+      """
+  })
+}
+
+test "if nobody left, the new cast still shares the change fee" with scenarios {
+  with_example(() => {
+    write_file("changes", one_change("2027-01-20", ava_joins_tides))
+    without = run_command("rules team changes")
+    set_leavers_pay("true")
+    expect run_command("rules team changes") == without
+    expect without.stdout.ends_with("\nThe team owes 7.50.\n")
+  })
+}
+
+test "once refunds have ended, a leaver still isn't charged for the routine" with scenarios {
+  with_example(() => {
+    bea_leaves = `{"type": "leave", "dancer": "Bea", "routine": "Tides"}`
+    write_file("changes", one_change("2027-02-16", bea_leaves))
+    set_leavers_pay("true")
+    printed = run_command("rules team changes").stdout
+    expect printed.contains("\n    Mia owes 5.00 for Tides\n  Okafor owes nothing\n")
+    expect printed.contains("\n    Cleo owes 5.00 for Tides\n")
+    expect printed.ends_with("\nThe team owes 10.00.\n")
+  })
+}
+
+test "the leaver can pay with standbys too, and the picks' request says so" with scenarios {
+  with_example(() => {
+    set_leavers_pay("true")
+    first_section = substitutes_section(["Storm: Zoe joins", "Echo: Zoe joins"])
+    printed = run_with(standbys_named(["Zoe"])).stdout
+    expect bills_in(printed) == """
+        Lee gets back 170.00
+          Mia gets back 40.00 for Storm
+          Mia gets back 65.00 for Echo
+          Mia gets back 65.00 for Tides
+        Okafor owes nothing
+        Novak owes nothing
+        Rao owes nothing
+        Berg owes nothing
+        Silva owes 200.00
+          Zoe owes 50.00 for Storm
+          Zoe owes 75.00 for Echo
+          Zoe owes 75.00 for Tides
+
+      The team owes 30.00.
+
+      """
+
+    result = json.parse(run_with(standbys_named(["Zoe"]), "--json").stdout)
+    write_file("changes", result.at("request").json())
+    expect first_section + run_command("rules team changes").stdout == printed
+  })
+}
+
+test "leavers_pay_change_fee set to false is the same as leaving it out" with scenarios {
+  with_example(() => {
+    json_without = run_with(standbys_named(["Zoe"]), "--json")
+    expect not json_without.stdout.contains("leavers_pay_change_fee")
+
+    set_leavers_pay("false")
+    expect run_command("rules team changes") == CommandResult { stdout: example_report }
+    expect run_with(standbys_named(["Zoe"]), "--json") == json_without
+  })
+}
+
+test "leavers_pay_change_fee has to be true or false" with scenarios {
+  with_example(() => {
+    value = each(`"yes"`, `"true"`, "1", "null")
+    set_leavers_pay(value)
+    reason = if value == "null" { "is null" } else { "must be true or false" }
+    expect run_command("rules team changes")
+      == refusal(`in the changes: "leavers_pay_change_fee": ` + reason)
+  })
+}
+
+test "the picks' request keeps an empty list of changes" with scenarios {
+  with_example(() => {
+    write_file("changes", one_change("2027-01-20", ""))
+    result = json.parse(run_with("[]", "--json").stdout)
+    expect result.at("request").json() == `{"submitted":"2027-01-20","changes":[]}`
+  })
+}

@@ -27,10 +27,22 @@ type Step = exit(Exit) | join(dancer: Index, routine: Index)
 data Exit { dancer: Index, substitute: Index?, routine: Index? }
 type Steps = List<Step> where it.size <= 8
 
-pub data World { organizer: Organizer, days_old: [DaysOld; 6], sketches: Sketches, steps: Steps }
+pub data World {
+  organizer: Organizer,
+  days_old: [DaysOld; 6],
+  sketches: Sketches,
+  steps: Steps,
+  leavers_pay: Bool,
+}
 
 // `casts` are the ones that the changes should leave.
-pub data Case { rules: Rules, team: Team, changes: List<Change> = [], casts: List<List<Text>> = [] }
+pub data Case {
+  rules: Rules,
+  team: Team,
+  changes: List<Change> = [],
+  casts: List<List<Text>> = [],
+  leavers_pay: Bool = false,
+}
 
 const names: List<Text> = ["a", "b", "c", "d", "e", "f"]
 
@@ -43,6 +55,7 @@ pub fn World.case(self) -> Case {
 
 fn World.possibly_late_case(self) -> Case {
   var case = Case { rules: @organizer.rules(), team: Team { dancers: Map(), entries: [] } }
+  case.leavers_pay = @leavers_pay
   for index, name in names {
     born = Date.from_day_number(case.rules.age.on.day_number() - @days_old[index])
     case.team.dancers[name] = Dancer { family: "family {index % 4}", born }
@@ -126,7 +139,7 @@ fn is_unchanged(routine: Routine) -> Bool {
   routine.after is :qualifies(_) and routine.cast.sorted() == routine.entry.cast.sorted()
 }
 
-fn Case.amended(self) -> Amendment { amend_early(@rules, @team, @changes) }
+fn Case.amended(self) -> Amendment { amend_early(@rules, @team, @changes, @leavers_pay) }
 
 fn Case.passed_deadlines(self) -> List<Deadline> {
   @rules.deadlines.filter(deadline => time.days_between(deadline.after, early) >= 1)
@@ -614,7 +627,8 @@ fn part_of(amount: Money, cast: [Text], name: Text) -> Int {
 }
 
 test "each dancer's share is within a cent of the fair one" (world: World) {
-  amendment = world.case().amended()
+  // The next test checks what `leavers_pay` changes in these shares.
+  amendment = Case { ..world.case(), leavers_pay: false }.amended()
   for routine in amendment.routines {
     entry = routine.entry
     charge = amendment.charges.first_where(it => it.title == entry.title) else continue
@@ -630,6 +644,64 @@ test "each dancer's share is within a cent of the fair one" (world: World) {
         expect forfeited == 0
       } else {
         expect (forfeited * refunds - charge.forfeited.units * dues[index]).abs() < -refunds
+      }
+    }
+  }
+}
+
+fn cents_for(amendment: Amendment, title: Text, name: Text) -> Int {
+  own = amendment.shares.filter(share => share.title == title and share.dancer == name)
+  own.sum(share => share.adjustment.units)
+}
+
+// Returns the result with `leavers_pay` and without it. With a steep fee, refunds often fall short.
+fn with_and_without(world: World, steep_cents: u16) -> (Amendment, Amendment) {
+  var case = world.case()
+  change_fee = Money.units(each(0, Int(steep_cents)))
+  case.rules.deadlines.push(Deadline { after: date("2026-12-01"), change_fee })
+  (Case { ..case, leavers_pay: true }.amended(), Case { ..case, leavers_pay: false }.amended())
+}
+
+test "leavers pay equal parts of the change fee, as far as their refunds go" (
+  world: World,
+  steep_cents: u16,
+) {
+  (moved, plain) = with_and_without(world, steep_cents)
+  for routine in plain.routines {
+    charge = plain.charges.first_where(it => it.title == routine.entry.title) else continue
+    var cents = Map.of(names, name => {
+      (name, cents_for(plain, charge.title, name) - part_of(charge.change_fee, routine.cast, name))
+    })
+
+    // Deals out the fee a cent at a time, to the leavers and then what's unpaid to the new cast.
+    leavers = routine.entry.cast.filter(name => not routine.cast.has(name))
+    var unpaid = 0
+    for cent in 0..charge.change_fee.units {
+      if not leavers.is_empty() and cents[leavers[cent % leavers.size]] < 0 {
+        cents[leavers[cent % leavers.size]] += 1
+      } else {
+        unpaid += 1
+      }
+    }
+
+    for cent in 0..unpaid { cents[routine.cast[cent % routine.cast.size]] += 1 }
+    for name in names { expect cents_for(moved, charge.title, name) == cents[name] }
+  }
+}
+
+test "when leavers pay, only who pays changes, and never against the new cast" (
+  world: World,
+  steep_cents: u16,
+) {
+  (moved, plain) = with_and_without(world, steep_cents)
+  expect Amendment { ..moved, shares: plain.shares, families: plain.families } == plain
+  for routine in plain.routines {
+    title = routine.entry.title
+    for name in names {
+      if routine.cast.has(name) {
+        expect cents_for(moved, title, name) <= cents_for(plain, title, name)
+      } else {
+        expect cents_for(plain, title, name) <= cents_for(moved, title, name) <= 0
       }
     }
   }

@@ -7,7 +7,7 @@ import ./model { Case, World, crowded_case, tangled_case }
 import ./organizer { Award }
 import ./picking { Pick, Substitution, pick_substitutes }
 import ./roster { Change }
-import ./samples { amend_early, born_aged, early, joins, leaves, sample_rules }
+import ./samples { born_aged, early, joins, leaves, sample_rules }
 import ./standbys { Standby }
 import ./teams { Dancer, Entry, Team }
 
@@ -71,13 +71,20 @@ fn any_trial(world: World, seed: u32) -> Trial {
   Trial(each(world.case(), tight_case(seed), crowded_case(seed), tangled_case(seed)), seed)
 }
 
+fn Trial.request(self, joined: List<Change>) -> Request {
+  Request {
+    submitted: early,
+    changes: @case.changes + joined,
+    leavers_pay_change_fee: @case.leavers_pay,
+  }
+}
+
 fn Trial.picked(self) -> Substitution {
-  request = Request { submitted: early, changes: @case.changes }
-  pick_substitutes(@case.rules, @case.team, request, @standbys)
+  pick_substitutes(@case.rules, @case.team, @request([]), @standbys)
 }
 
 fn Trial.amended(self, joined: List<Change>) -> Amendment {
-  amend_early(@case.rules, @case.team, @case.changes + joined)
+  amendments.amend(@case.rules, @case.team, @request(joined))
 }
 
 fn Trial.is_late(self) -> Bool {
@@ -162,8 +169,7 @@ fn Trial.picked_by_hand(self) -> Substitution {
     }
   }
 
-  request = Request { submitted: early, changes: @case.changes + joined }
-  Substitution { picks, request, amendment }
+  Substitution { picks, request: @request(joined), amendment }
 }
 
 test "the picks are those that trying every choice would find" (world: World, seed: u32) {
@@ -177,6 +183,14 @@ test "the picks are those that trying every choice would find" (world: World, se
 test "all the picks together do no harm" (world: World, seed: u32) {
   trial = any_trial(world, seed)
   expect not does_harm(trial.picked().amendment, trial.amended([]))
+}
+
+test "who pays the change fee doesn't alter who is picked" (world: World, seed: u32) {
+  var trial = any_trial(world, seed)
+  first = trial.picked()
+  trial.case.leavers_pay = not trial.case.leavers_pay
+  second = trial.picked()
+  expect second.picks == first.picks and second.request.changes == first.request.changes
 }
 
 test "the request gives the same result once it's saved and read back" (world: World, seed: u32) {

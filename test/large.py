@@ -44,6 +44,10 @@ with tempfile.TemporaryDirectory() as scratch:
     output = subprocess.check_output([os.environ["PROGRAM"], *inputs, "--json"], cwd=scratch)
     report = subprocess.check_output([os.environ["PROGRAM"], *inputs], cwd=scratch, text=True)
 
+    with open(os.path.join(scratch, "changes.json"), "w") as file:
+        json.dump(inputs["changes.json"] | {"leavers_pay_change_fee": True}, file)
+    moved_output = subprocess.check_output([os.environ["PROGRAM"], *inputs, "--json"], cwd=scratch)
+
 amendment = json.loads(output, parse_float=Decimal)
 assert len(amendment["routines"]) == len(entries)
 assert 0 < len(amendment["entries"]) < len(entries)
@@ -52,6 +56,13 @@ assert sum(amendment["families"].values()) == amendment["team_adjustment"]
 entered = Counter(name for entry in amendment["entries"] for name in entry["cast"])
 assert max(entered.values()) <= PER_DANCER
 assert not any(change["dancer"] in entered for change in changes)
+
+# When leavers pay the change fee, only who pays changes, and no leaver ends up owing.
+moved = json.loads(moved_output, parse_float=Decimal)
+assert [key for key in amendment if moved[key] != amendment[key]] == ["shares", "families"]
+assert sum(moved["families"].values()) == amendment["team_adjustment"]
+leavers = {change["dancer"] for change in changes}
+assert all(share["adjustment"] < 0 for share in moved["shares"] if share["dancer"] in leavers)
 
 
 def section(heading):

@@ -28,3 +28,14 @@ test "another project can have substitutes picked" {
   expect substitution.picks["Storm"].names() == ["Zoe"]
   expect substitution.amendment == amend(rules, team, substitution.request)
 }
+
+test "another project can have the leaver pay the change fee" {
+  request = Request {
+    submitted: Date { year: 2027, month: 1, day: 20 },
+    changes: [:leave(Leave { dancer: "Bea", routine: "Tides" })],
+    leavers_pay_change_fee: true,
+  }
+
+  amendment = amend(json.decode<Rules>(rules_file), json.decode<Team>(team_file), request)
+  expect amendment.families["Okafor"] == -27.50 and amendment.families["Novak"] == 0
+}

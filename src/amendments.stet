@@ -208,6 +208,34 @@ pub fn amend(rules: Rules, team: Team, request: Request) -> Amendment {
   }
 }
 
+// Compares the result when leavers pay the change fee with the result when they don't.
+pub proof fn leavers_only_take_over_the_fee(
+  rules: Rules,
+  team: Team,
+  request: Request,
+  moved: Amendment,
+  plain: Amendment,
+) {
+  require identical(moved, amend(rules, team, Request { ..request, leavers_pay_change_fee: true }))
+  require identical(plain, amend(rules, team, Request { ..request, leavers_pay_change_fee: false }))
+
+  // It only changes who pays.
+  claim identical(moved, Amendment { ..plain, shares: moved.shares, families: moved.families })
+
+  // Nobody in a routine's new cast pays more for it.
+  claim every routine in plain.routines {
+    families.spares_new_cast(moved.shares, plain.shares, routine)
+  }
+
+  changed = plain.routines.filter(routine => not routine.is_unchanged())
+  prove moved.routines == plain.routines and moved.charges == plain.charges
+  prove every index, routine in changed {
+    families.spares_new_cast(moved.shares, plain.shares, routine)
+  } by {
+    families.fair_shares_spare_new_cast(moved.shares, plain.shares, routine, plain.charges[index])
+  }
+}
+
 // Makes the changes, reclassifies each routine, and withdraws those that would break a limit.
 pub fn routines_after(rules: Rules, team: Team, changes: [Change]) -> List<Routine> {
   proved require rules.is_unambiguous() and team.is_sound(rules.age.on)

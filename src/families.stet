@@ -110,6 +110,20 @@ spec fn deduction(balances: Balances, fee: Amount, payers: [Text], name: Text) -
   min(equal_part(fee.units, payers, name), max(-cents_of(balances, name), 0))
 }
 
+// The first `count` payers never give more than their equal parts.
+proof fn deductions_stay_within_fee(balances: Balances, fee: Amount, payers: [Text], count: Int) {
+  require payers.all_distinct(name => name) and payers.size > 0 and 0 <= count <= payers.size
+
+  claim 0
+    <= payers[..count].sum(name => deduction(balances, fee, payers, name))
+    <= fee.units / payers.size * count + min(count, fee.units % payers.size)
+
+  if count > 0 {
+    deductions_stay_within_fee(balances, fee, payers, count - 1)
+    prove payers.find(payers[count - 1]) == count - 1
+  }
+}
+
 // Takes equal parts of a fee out of the payers' refunds, so that it never becomes their debt.
 // Returns what the refunds didn't cover.
 fn deduct(edit balances: Balances, fee: Amount, payers: [Text]) -> Amount {
@@ -132,9 +146,22 @@ fn deduct(edit balances: Balances, fee: Amount, payers: [Text]) -> Amount {
 
   var uncovered = fee
   for index, name in payers {
+    invariant uncovered.units
+      == fee.units - payers[..index].sum(other => deduction(old balances, fee, payers, other))
+    invariant every other: Text {
+      taken = if payers[..index].has(other) {
+        deduction(old balances, fee, payers, other)
+      } else {
+        0
+      }
+
+      cents_of(balances, other) == cents_of(old balances, other) + taken
+    }
+
     part = Money.units(fee.units / payers.size + Int(index < fee.units % payers.size))
     refund = max(-(balances.get(name) else 0), 0)
     deducted = min(part, refund)
+    prove deducted.units == deduction(old balances, fee, payers, name)
     post(edit balances, name, deducted)
     uncovered -= deducted
   }
@@ -182,6 +209,43 @@ spec fn change_fee_part(
   leavers = routine.entry.cast.filter(dancer => not routine.cast.has(dancer))
   covered = leavers.sum(leaver => deduction(before, fee, leavers, leaver))
   deduction(before, fee, leavers, name) + equal_part(fee.units - covered, routine.cast, name)
+}
+
+proof fn smaller_amount_has_smaller_parts(less: Int, more: Int, cast: [Text], name: Text) {
+  require 0 <= less <= more
+
+  claim 0 <= equal_part(less, cast, name) <= equal_part(more, cast, name)
+
+  if cast.size > 0 { prove less / cast.size <= more / cast.size }
+}
+
+// Whoever pays the change fee, the new cast pays at most its equal parts, and others at most their
+// refunds.
+proof fn change_fee_is_bounded(
+  before: Balances,
+  routine: Routine,
+  fee: Amount,
+  leavers_pay: Bool,
+  name: Text,
+) {
+  require routine.entry.cast.all_distinct(dancer => dancer)
+
+  claim 0
+    <= change_fee_part(before, routine, fee, leavers_pay, name)
+    <= if routine.cast.has(name) {
+      equal_part(fee.units, routine.cast, name)
+    } else {
+      max(-cents_of(before, name), 0)
+    }
+
+  leavers = routine.entry.cast.filter(dancer => not routine.cast.has(dancer))
+  covered = leavers.sum(leaver => deduction(before, fee, leavers, leaver))
+  if leavers.size > 0 {
+    deductions_stay_within_fee(before, fee, leavers, leavers.size)
+  }
+
+  prove 0 <= covered <= fee.units
+  smaller_amount_has_smaller_parts(fee.units - covered, fee.units, routine.cast, name)
 }
 
 fn dancer_balances(routine: Routine, charge: Charge, leavers_pay: Bool) -> Balances {
@@ -257,6 +321,44 @@ pub proof fn fair_shares_harm_nobody(
   require routine.after is :qualifies(_) or (charge.fee == 0 and charge.change_fee == 0)
 
   claim harm_nobody(shares, routine)
+
+  before = balances_before_change_fee(routine, charge)
+  prove every name: Text {
+    cents = owed_for(shares, charge.title, name)
+    still_dances = routine.after is :qualifies(_) and routine.cast.has(name)
+    cents >= -equal_part(charge.paid.units, routine.entry.cast, name)
+      and (still_dances or cents <= 0)
+  } by {
+    change_fee_is_bounded(before, routine, charge.change_fee, leavers_pay, name)
+    prove is_own_part(cents_of(before, name), name, routine, charge)
+  }
+}
+
+// Nobody in the routine's new cast pays more for it in `moved` than in `plain`.
+pub spec fn spares_new_cast(moved: [Share], plain: [Share], routine: Routine) -> Bool {
+  every name in routine.cast {
+    owed_for(moved, routine.entry.title, name) <= owed_for(plain, routine.entry.title, name)
+  }
+}
+
+pub proof fn fair_shares_spare_new_cast(
+  moved: [Share],
+  plain: [Share],
+  routine: Routine,
+  charge: Charge,
+) {
+  require charge.title == routine.entry.title
+  require divides_fairly(moved, routine, charge, true)
+    and divides_fairly(plain, routine, charge, false)
+
+  claim spares_new_cast(moved, plain, routine)
+
+  before = balances_before_change_fee(routine, charge)
+  prove every name in routine.cast {
+    owed_for(moved, charge.title, name) <= owed_for(plain, charge.title, name)
+  } by {
+    change_fee_is_bounded(before, routine, charge.change_fee, true, name)
+  }
 }
 
 internal spec fn Share.is_on_own_bill(self, team: Team) -> Bool {

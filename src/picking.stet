@@ -51,6 +51,7 @@ pub fn pick_substitutes(
   // The request is the coach's, followed by joins of dancers who are on standby for those routines.
   claim if succeeds {
     result.request.submitted == request.submitted
+      and result.request.leavers_pay_change_fee == request.leavers_pay_change_fee
       and adds_only_standbys(request.changes, result.request.changes, standbys)
   }
 

@@ -118,10 +118,7 @@ proof fn deductions_stay_within_fee(balances: Balances, fee: Amount, payers: [Te
     <= payers[..count].sum(name => deduction(balances, fee, payers, name))
     <= fee.units / payers.size * count + min(count, fee.units % payers.size)
 
-  if count > 0 {
-    deductions_stay_within_fee(balances, fee, payers, count - 1)
-    prove payers.find(payers[count - 1]) == count - 1
-  }
+  if count > 0 { deductions_stay_within_fee(balances, fee, payers, count - 1) }
 }
 
 // Takes equal parts of a fee out of the payers' refunds, so that it never becomes their debt.
@@ -146,8 +143,6 @@ fn deduct(edit balances: Balances, fee: Amount, payers: [Text]) -> Amount {
 
   var uncovered = fee
   for index, name in payers {
-    invariant uncovered.units
-      == fee.units - payers[..index].sum(other => deduction(old balances, fee, payers, other))
     invariant every other: Text {
       taken = if payers[..index].has(other) {
         deduction(old balances, fee, payers, other)
@@ -211,14 +206,6 @@ spec fn change_fee_part(
   deduction(before, fee, leavers, name) + equal_part(fee.units - covered, routine.cast, name)
 }
 
-proof fn smaller_amount_has_smaller_parts(less: Int, more: Int, cast: [Text], name: Text) {
-  require 0 <= less <= more
-
-  claim 0 <= equal_part(less, cast, name) <= equal_part(more, cast, name)
-
-  if cast.size > 0 { prove less / cast.size <= more / cast.size }
-}
-
 // Whoever pays the change fee, the new cast pays at most its equal parts, and others at most their
 // refunds.
 proof fn change_fee_is_bounded(
@@ -239,13 +226,9 @@ proof fn change_fee_is_bounded(
     }
 
   leavers = routine.entry.cast.filter(dancer => not routine.cast.has(dancer))
-  covered = leavers.sum(leaver => deduction(before, fee, leavers, leaver))
   if leavers.size > 0 {
     deductions_stay_within_fee(before, fee, leavers, leavers.size)
   }
-
-  prove 0 <= covered <= fee.units
-  smaller_amount_has_smaller_parts(fee.units - covered, fee.units, routine.cast, name)
 }
 
 fn dancer_balances(routine: Routine, charge: Charge, leavers_pay: Bool) -> Balances {
@@ -330,7 +313,6 @@ pub proof fn fair_shares_harm_nobody(
       and (still_dances or cents <= 0)
   } by {
     change_fee_is_bounded(before, routine, charge.change_fee, leavers_pay, name)
-    prove is_own_part(cents_of(before, name), name, routine, charge)
   }
 }
 
@@ -385,6 +367,8 @@ fn routine_shares(team: Team, routine: Routine, charge: Charge, leavers_pay: Boo
   }
 
   owing = shares.filter(share => share.adjustment != 0)
+
+  // Leaving out the zeros changes nobody's total.
   prove every name: Text {
     owed_for(owing, charge.title, name) == owed_for(shares, charge.title, name)
   }

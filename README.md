@@ -30,6 +30,17 @@ The **changes** have the date when they're `submitted`, and a list of `changes`,
 
 Names are compared exactly, so "Lee" and "lee" are two families.
 
+## Who pays a change fee
+
+A routine's new cast shares its change fee. To take it out of the refunds of those who left that routine, put `"leavers_pay_change_fee": true` in the changes, beside `submitted`. The library's `Request` has the same field. Leaving it out is the same as `false`, and anything but `true` or `false` is refused. In the example, Mia then gets back 10.00 less for each of Storm and Tides.
+
+- A leaver is in the paid cast and not in the new one, whether by a leave or a swap.
+- The new fee and any forfeit are divided first. The leavers then share the change fee equally, and odd cents go to those listed first in the paid cast.
+- **A leaver never ends up owing for the routine.** If their refund for it is less than their part of the fee, they lose that refund, and the new cast shares the rest. So once refunds have ended, those who stay may still pay all of it.
+- If nobody left, the new cast shares the fee. A withdrawn routine has none.
+
+It only changes who pays. It works with standbys too, and doesn't alter who is picked.
+
 ## When a limit is full
 
 The routine that newly asks for a place gives way, and among those the one that you listed last. It's withdrawn, and the report says why.
@@ -93,25 +104,30 @@ For every result that `amend` returns:
 - **Withdrawals.** Each reason is true: there are no dancers, no size or division fits, or the survivors fill a limit that applies to the routine.
 - **Awards.** No award has an empty list. A routine is listed just if it lost its eligibility, and with a true reason.
 - **Charges.** There's one for each routine that changed or was withdrawn, and no other. Each follows the price list and the strictest terms of the deadlines that have passed. None refunds more than was paid, and a withdrawal never costs extra.
-- **Dancers.** Nobody gets back more than they paid for a routine, or is charged for one that they left, that was withdrawn or that didn't change. Each dancer owes their equal part of the new fee and the change fee, less their part of what was paid, to the cent. A forfeit only comes out of refunds. What a dancer paid is taken to be an equal part of the entry's `paid`.
+- **Dancers.** Nobody gets back more than they paid for a routine, or is charged for one that they left, that was withdrawn or that didn't change. Each dancer owes their equal part of the new fee, less their part of what was paid, and their part of the change fee as "Who pays a change fee" gives it, to the cent. A forfeit only comes out of refunds. What a dancer paid is taken to be an equal part of the entry's `paid`.
 - **Families.** No dancer's family is blank. Each family's adjustment is the sum of its own dancers' shares. The families add up to the team's adjustment, which is the sum of the charges.
+
+For any request that gets a result both with `leavers_pay_change_fee` and without it:
+
+- **Only who pays changes.** The two results are the same in everything but the dancers' shares and the families' amounts.
+- **The new cast.** Nobody in a routine's new cast pays more for that routine with it.
 
 Three kinds of refusal are proved to have a cause. Rules are refused just if their categories overlap, or an award has an empty list or names a category that doesn't exist. A team is refused only for a repeated title, a birth after the age date, a blank family, or a cast that's empty or has a stranger or a dancer twice. A substitute is refused as late only if someone does join after the deadline.
 
 For every result that `pick_substitutes` returns:
 
-- **The request.** It's yours, with the same date, followed only by joins. The amendment is just what `amend` returns for it, so all of the above holds. Each pick names just the dancers whom those joins add to its routine.
+- **The request.** It's yours, with the same date and the same `leavers_pay_change_fee`, followed only by joins. The amendment is just what `amend` returns for it, so all of the above holds. Each pick names just the dancers whom those joins add to its routine.
 - **No harm.** Every routine that would go on without the picks still goes on, and no award is lost that would have been kept.
 - **Who is picked.** Nobody who isn't on standby for that routine, or whom your changes take out of a routine, and nobody after the deadline.
 - **The standbys.** No result comes from a list with one of the four mistakes above, and no other list is refused as having one.
 
-Picking nobody would meet all of that. That the best choice is found is only tested.
+Picking nobody would meet all of that. That the best choice is found, and that `leavers_pay_change_fee` doesn't alter it, is only tested.
 
-The proofs are about one call, and don't rule out a panic or a call that never ends. They stop at those two calls, so they don't cover reading the files or printing the report.
+The proofs are about one request, and don't rule out a panic or a call that never ends. They stop at those two calls, so they don't cover reading the files or printing the report.
 
 ## What's only tested
 
-- Against plain restatements of the rules, on generated competitions. These vary the organizer's age date, categories, prices, limits, deadlines and awards, and have dropouts from all routines and changes that build on each other. They check:
+- Against plain restatements of the rules, on generated competitions. These vary the organizer's age date, categories, prices, limits, deadlines and awards, and who pays the change fee, and have dropouts from all routines and changes that build on each other. They check:
   - that valid input gets a result, and that a senseless change or a late substitute is refused
   - which routine gives way at a limit: one that asks for a new place, and then by the coach's order, unless it's in a ring (see NOTES.md)
   - that the limit given as the reason is one where the routine lost its place

@@ -97,14 +97,15 @@ It fails with a `RulesError`, a `TeamError`, a `ChangeError`, a `LateSubstitute`
 
 For every result that `amend` returns:
 
-- **Casts.** Each is the one that the changes leave, made in order. A dancer who leaves or is swapped out stays out unless a later change brings them back, and nobody else moves. No cast has a dancer twice, or one who isn't on the team. Nobody joins after the deadline for substitutes.
-- **Entries.** Every paid entry is accounted for, and the amended entries are just those that still qualify. One that didn't change comes back as it was given, and one that did has its new cast, with its new fee as `paid`.
-- **Categories.** Each survivor fits exactly one size and one division, by its dancers' average age, rounded the organizer's way. The category that a routine had before the changes is right too. An age turns over on the birthday, and an exact one adds the part of the time to the next birthday that has gone by (if that's before the year 10000).
+- **Casts.** Each cast is what you get by making the changes in order. A dancer who leaves or is swapped out stays out unless a later change brings them back, and nobody else moves. No cast has a dancer twice, or one who isn't on the team. Nobody joins after the deadline for substitutes.
+- **Entries.** Every paid entry is accounted for, and the amended entries are exactly those that still qualify. One that didn't change comes back as it was given, and one that did has its new cast, with its new fee as `paid`.
+- **Categories.** Each routine that goes on fits exactly one size and one division, by its dancers' average age, rounded the organizer's way. The category that it had before the changes is right too. An age turns over on the birthday, and an exact age adds the part of a year since then.
 - **Limits.** No dancer or division is over a limit.
-- **Withdrawals.** Each reason is true: there are no dancers, no size or division fits, or the survivors fill a limit that applies to the routine.
-- **Awards.** No award has an empty list. A routine is listed just if it lost its eligibility, and with a true reason.
+- **Withdrawals.** Each reason is true: there are no dancers, no size or division fits, or the routines that go on fill a limit that applies to this one. Which routine gives way at a full limit is only tested.
+- **Awards.** Every award that a routine was eligible for as paid, and no longer is, is listed with a true reason. Nothing else is listed. No award has an empty list of sizes or divisions.
 - **Charges.** There's one for each routine that changed or was withdrawn, and no other. Each follows the price list and the strictest terms of the deadlines that have passed. None refunds more than was paid, and a withdrawal never costs extra.
-- **Dancers.** Nobody gets back more than they paid for a routine, or is charged for one that they left, that was withdrawn or that didn't change. Each dancer owes their equal part of the new fee, less their part of what was paid, and their part of the change fee as "Who pays a change fee" gives it, to the cent. A forfeit only comes out of refunds. What a dancer paid is taken to be an equal part of the entry's `paid`.
+- **Dancers.** Nobody gets back more than their equal part of an entry's `paid`, or is charged for a routine that they left, that was withdrawn or that didn't change.
+- **Shares.** The new cast shares the new fee equally, and the paid cast is credited equally with what was paid, both to the cent. A forfeit only comes out of refunds, but how it's divided among them is only tested. The change fee is then added as "Who pays a change fee" says, to the cent.
 - **Families.** No dancer's family is blank. Each family's adjustment is the sum of its own dancers' shares. The families add up to the team's adjustment, which is the sum of the charges.
 
 For any request that gets a result both with `leavers_pay_change_fee` and without it:
@@ -112,18 +113,22 @@ For any request that gets a result both with `leavers_pay_change_fee` and withou
 - **Only who pays changes.** The two results are the same in everything but the dancers' shares and the families' amounts.
 - **The new cast.** Nobody in a routine's new cast pays more for that routine with it.
 
-Three kinds of refusal are proved to have a cause. Rules are refused just if their categories overlap, or an award has an empty list or names a category that doesn't exist. A team is refused only for a repeated title, a birth after the age date, a blank family, or a cast that's empty or has a stranger or a dancer twice. A substitute is refused as late only if someone does join after the deadline.
+When `amend` refuses:
+
+- **Rules** are refused if their categories overlap, or an award has an empty list or names a category that doesn't exist, and for nothing else.
+- **A team** is refused only for a repeated title, a birth after the age date, a blank family, or a cast that's empty or has a stranger or a dancer twice.
+- **A substitute** is refused as late only if someone does join after the deadline.
 
 For every result that `pick_substitutes` returns:
 
-- **The request.** It's yours, with the same date and the same `leavers_pay_change_fee`, followed only by joins. The amendment is just what `amend` returns for it, so all of the above holds. Each pick names just the dancers whom those joins add to its routine.
-- **No harm.** Every routine that would go on without the picks still goes on, and no award is lost that would have been kept.
-- **Who is picked.** Nobody who isn't on standby for that routine, or whom your changes take out of a routine, and nobody after the deadline.
-- **The standbys.** No result comes from a list with one of the four mistakes above, and no other list is refused as having one.
+- **The request.** It's yours, with the same date and the same `leavers_pay_change_fee`, followed only by joins. The amendment is what `amend` returns for that request, so all that's proved of such a result holds.
+- **No harm.** Every routine that would go on without the picks still goes on. Any award that it was eligible for as paid, and would have kept, it still keeps. An award that your changes newly made it eligible for isn't protected.
+- **Who joins.** Each dancer whom those joins add is on standby for that routine, and isn't one whom your changes take out of any routine. After the deadline, no join is added.
+- **The standbys.** The list is refused for an unknown or repeated dancer, an unknown title or an empty list of routines, and for nothing else.
 
-Picking nobody would meet all of that. That the best choice is found, and that `leavers_pay_change_fee` doesn't alter it, is only tested.
+Picking nobody would meet all of that. It's only tested that the best choice is found, that `leavers_pay_change_fee` doesn't alter it, and that the names under "Substitutes" (the `picks`) match the joins.
 
-The proofs are about one request, and don't rule out a panic or a call that never ends. They stop at those two calls, so they don't cover reading the files or printing the report.
+The proofs don't promise that valid input gets a result. They don't rule out a panic, a call that never ends, a good change being refused, or amounts being wrongly refused as too large. They're about one request at a time, and don't cover reading the files or printing the report or the JSON.
 
 ## What's only tested
 

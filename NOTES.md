@@ -1,7 +1,7 @@
 # Notes
 
 ## Open questions for the owner
-1. With `leavers_pay_change_fee`, who should pay when a leaver's refund is less than their part of the change fee, as it often is once refunds have ended? Taking all of it would charge them for a routine that they left, against rule 5. For now they lose just their refund, and the new cast shares the rest, even if another leaver has a cent of refund to spare.
+None.
 
 ## Rules that must always hold
 1. Every surviving routine fits exactly one size category and one age division, by exact ages and the organizer's rounding.
@@ -40,6 +40,7 @@
 - The old cast is taken to have paid equally, and the new cast shares the new fee equally, and whatever leavers don't pay of the change fee. Odd cents go to those listed first.
 - So a dancer who leaves can get money back after refunds have ended, from a substitute or from teammates whose shares rose.
 - With `leavers_pay_change_fee`, a routine's change fee only comes out of refunds for that routine, and never out of what its leavers or their sisters get back for another.
+- A leaver loses at most their refund for that routine, and the new cast shares the rest of the change fee, even if another leaver has a cent to spare.
 - `leavers_pay_change_fee` can't be `null`. The `request` that comes with the picks has the field if it's true, and its JSON leaves it out otherwise.
 - A withdrawn routine's refund goes to the cast that paid for it, and a substitute owes nothing for it.
 - The standbys are checked after the changes, even if no routine is short or the deadline has passed, and the first bad one is named. A routine that's named twice in one standby's `routines` is accepted.

@@ -555,3 +555,35 @@ test "the picks' request keeps an empty list of changes" with scenarios {
     expect result.at("request").json() == `{"submitted":"2027-01-20","changes":[]}`
   })
 }
+
+const example_date_line = "Submitted on 2027-01-20, after the deadline of 2027-01-15.\n\n"
+const standbys_file: Str = embed "../../example/standbys.json"
+
+test "the report begins with its date and the deadline that has passed" with scenarios {
+  with_example(() => {
+    expect run_command("rules team changes").stdout.starts_with(example_date_line + "Withdrawn\n")
+    expect run_with(standbys_file).stdout.starts_with(example_date_line + "Substitutes\n")
+  })
+}
+
+test "the report says so if no deadline has passed, as with a wrong year" with scenarios {
+  with_example(() => {
+    submitted = each("2026-01-20", "2027-01-15")
+    printed = run_edited("changes", "2027-01-20", submitted).stdout
+    expect printed.starts_with("Submitted on {submitted}, with no deadline passed.\n\n")
+    expect printed.ends_with("\nThe team gets back 175.00.\n")
+  })
+}
+
+test "the report gives the latest deadline that has passed, and not the last listed"
+    with scenarios {
+  with_example(() => {
+    var rules = json.decode<Rules>(rules_file)
+    rules.deadlines.reverse()
+    write_file("rules", json.encode(rules))
+    write_file("changes", one_change("2027-02-16", `{"type": "leave", "dancer": "Mia"}`))
+    printed = run_command("rules team changes").stdout
+    expect printed.starts_with("Submitted on 2027-02-16, after the deadline of 2027-02-15.\n\n")
+    expect printed.ends_with("\nThe team owes 20.00.\n")
+  })
+}

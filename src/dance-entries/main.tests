@@ -1,4 +1,6 @@
 // These tests run the real main on a simulated machine, with the files in example/.
+import dance_entries { Deadline }
+import time { Date }
 import server/scenarios { CommandResult, read_file, run_command, write_file }
 
 const rules_file: Str = embed "../../example/rules.json"
@@ -585,5 +587,35 @@ test "the report gives the latest deadline that has passed, and not the last lis
     printed = run_command("rules team changes").stdout
     expect printed.starts_with("Submitted on 2027-02-16, after the deadline of 2027-02-15.\n\n")
     expect printed.ends_with("\nThe team owes 20.00.\n")
+  })
+}
+
+// Days from the date submitted. Small ones are drawn most, so deadlines tie and fall on that day.
+type DaysAway = Int where -400 <= it <= 400
+type DeadlineDays = List<DaysAway> where it.size <= 4
+type Day = Int where 0 <= it <= 40_000
+
+test "every report begins with its date and the latest deadline passed" (
+  day: Day,
+  deadline_days: DeadlineDays,
+  has_changes: Bool,
+  has_standbys: Bool,
+) with scenarios {
+  submitted = Date.from_day_number(day)
+  var rules = json.decode<Rules>(rules_file), request = json.decode<Request>(changes_file)
+  rules.deadlines = deadline_days.map(days => Deadline { after: Date.from_day_number(day + days) })
+  request.submitted = submitted
+  if not has_changes { request.changes = [] }
+
+  expected = match deadline_days.filter(days => days < 0).max() {
+    some(days) => "after the deadline of {Date.from_day_number(day + days)}"
+    none => "with no deadline passed"
+  }
+
+  with_example(() => {
+    write_file("rules", json.encode(rules))
+    write_file("changes", json.encode(request))
+    outcome = if has_standbys { run_with(standbys_file) } else { run_command("rules team changes") }
+    expect outcome.stdout.lines().first_items(2) == ["Submitted on {submitted}, {expected}.", ""]
   })
 }

@@ -18,6 +18,7 @@ None.
 12. Sent in with no standbys, the `request` that comes with the picks gives the same entries, lost awards, charges and family amounts.
 13. `leavers_pay_change_fee` only changes who pays. The entries, withdrawals, lost awards, organizer's charges, team's amount and picks are the same with it as without.
 14. Nobody who is in a routine's new cast pays more for that routine because of `leavers_pay_change_fee`.
+15. The report always shows the date submitted and the latest deadline passed.
 
 ## Other rules
 - An exact age is whole years plus the part of a year since the last birthday, to the day, on the organizer's date. Only the average is rounded. The organizer may choose whole years instead.
@@ -26,6 +27,7 @@ None.
 - An award that nothing can win, such as one for solos of two dancers, is accepted, unless it has an empty list or an unknown name.
 - Names are compared exactly, in case and in white space, so "Lee", "lee" and "Lee " are three families.
 - A blank family is refused even if its dancer is in no routine, and the first such dancer listed is named. White space is Unicode's, along with the zero-width spaces and joiners.
+- The report's first line names the latest deadline passed even if that one changes no terms. The JSON doesn't have it.
 - Only the net effect of a request counts. Changes that cancel out cost nothing, and leave the entry as it was, even in the order of its cast.
 - One bad change refuses the whole request, and so does a substitute after their deadline, whether they come by a swap or a join. A dancer can leave at any time.
 - At a limit, the routine that newly asks for a place gives way, and among those the one that the coach listed last.

@@ -9,6 +9,8 @@ A library, and a small command, for a coach whose dancers leave or swap after th
 
 That prints [example/report.txt](example/report.txt), where one injury turns a Teen large group into a Junior small one, ends a duet, and costs an untouched routine its award. Add `--json` for the whole result as JSON. Its `entries` can replace the team's, ready for the next dropout.
 
+**The date submitted is taken on trust.** It's never compared with today's, and a wrong year can skip the deadlines, so check the report's first line. That gives the date, and the latest deadline that has passed, if any has.
+
 The exit code is 0 for a result (even one with withdrawals), 1 if the input is refused, 2 for a wrong option or an unreadable file, and 3 if output was lost.
 
 ## The input
@@ -63,7 +65,7 @@ Your changes are made first. A routine is then *short* if it has fewer dancers t
 
 The routines are taken once each, in the entries' order, so **an earlier routine can use up a standby whom a later one needed.** To keep a standby for the later one, give them a list of `routines`. After the deadline for substitutes, nobody is picked.
 
-The result is that of your changes followed by the picks, as joins. The report begins with "Substitutes", where each short routine's line says who joins, or else:
+The result is that of your changes followed by the picks, as joins. The report's first section is "Substitutes", where each short routine's line says who joins, or else:
 
 | | |
 |-|-|
@@ -92,6 +94,8 @@ pub fn print_cost_of_injury(rules: Rules, team: Team, dancer: Text, today: Date)
 It fails with a `RulesError`, a `TeamError`, a `ChangeError`, a `LateSubstitute` or `TooLarge`, each of which prints as a sentence.
 
 `pick_substitutes(rules, team, request, standbys)` returns a `Substitution`, with the `picks` by title, the `request` that has their joins, and its `amendment`. It can also fail with a `StandbyError`.
+
+`latest_deadline_passed(rules, submitted)` returns the deadline that the report's first line gives, or none.
 
 ## What's proved
 
@@ -128,6 +132,10 @@ For every result that `pick_substitutes` returns:
 
 Picking nobody would meet all of that. It's only tested that the best choice is found, that `leavers_pay_change_fee` doesn't alter it, and that the names under "Substitutes" (the `picks`) match the joins.
 
+Of what the report adds to a result:
+
+- **The deadline.** `latest_deadline_passed` returns the latest `after` that's before the date submitted. It returns none only if there's no such deadline, and then no deadline's terms apply.
+
 The proofs don't promise that valid input gets a result. They don't rule out a panic, a call that never ends, a good change being refused, or amounts being wrongly refused as too large. They're about one request at a time, and don't cover reading the files or printing the report or the JSON.
 
 ## What's only tested
@@ -140,6 +148,7 @@ The proofs don't promise that valid input gets a result. They don't rule out a p
   - that nobody gets back more than they paid over several requests in a row
 - Against trying every choice with `amend`, on generated competitions: which routines are short, that each gets the best choice or the right reason for none, and that picking causes no refusal. The program skips the choices that can't win, as src/prospects.stet explains. The `request` is also saved as JSON, read back and sent in.
 - By reading the printed report back, on generated competitions and on the large one below: that it shows every withdrawal and every lost award, and every family's amount and dancer's share to the cent, so that its families add up to its team line.
+- Through the command, on generated dates and deadlines: the report's first line.
 - By examples: the order among routines that want each other's places, that the first dancer with a blank family, or the first bad standby, is the one named, the wording of refusals, the report and the JSON.
 - Through the built program: 5,000 routines with 500 dropouts, which take under a second. The time grows with the square of the number of routines that all wait for each other's places.
 - Through the built program: picking for 80 short routines from 60 standbys, which takes under five seconds on four teams, and usually under one. It's slowest when many routines are over a limit. The time grows with the square of the number of routines, so 2,000 take about a minute.

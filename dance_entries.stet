@@ -1,7 +1,8 @@
 // Reclassifies a team's paid routines when dancers leave or swap, and works out the changed fees
-// and lost eligibility. The calls are `amend` and `pick_substitutes`.
+// and lost eligibility. The main calls are `amend` and `pick_substitutes`.
 pub module
 
+import time { Date }
 import ./src/ages
 import ./src/amendments
 import ./src/awards
@@ -90,4 +91,12 @@ pub fn pick_substitutes(
   claim same as picking.pick_substitutes
 
   picking.pick_substitutes(rules, team, request, standbys)
+}
+
+// Returns the latest `after` among the deadlines that have passed on the day `submitted`. What's
+// proved of the result is in src/deadlines.stet.
+pub fn latest_deadline_passed(rules: Rules, submitted: Date) -> Date? {
+  claim result == deadlines.latest_passed(rules.deadlines, submitted)
+
+  deadlines.latest_passed(rules.deadlines, submitted)
 }

@@ -1,3 +1,5 @@
+Submitted on 2027-01-20, after the deadline of 2027-01-15.
+
 Withdrawn
   Echo: Dev would be over the limit of 1 entry in Solo
     was: Teen Duet/Trio, age 14

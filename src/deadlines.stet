@@ -43,3 +43,18 @@ pub fn terms_on(deadlines: [Deadline], submitted: Date) -> Terms {
 
   terms
 }
+
+// Returns the latest `after` among the deadlines that have passed.
+pub fn latest_passed(deadlines: [Deadline], submitted: Date) -> Date? {
+  claim (result is none) == every deadline in deadlines { submitted <= deadline.after }
+  claim if result is some(latest) {
+    latest < submitted
+      and (any deadline in deadlines { deadline.after == latest })
+      and (every deadline in deadlines { deadline.after <= latest or submitted <= deadline.after })
+  }
+
+  // A coach who is told that no deadline has passed isn't held to the terms of one.
+  claim if result is none { terms_on(deadlines, submitted) == Terms {} }
+
+  deadlines.map(deadline => deadline.after).filter(after => after < submitted).max()
+}

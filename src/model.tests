@@ -481,14 +481,15 @@ pub fn tangled_case(seed: u32) -> Case {
   case
 }
 
-// Results for the report's tests. In the crowded one, a single withdrawal loses many awards.
-pub fn varied_results(world: World, seed: u32) -> List<Amendment> {
+// Results for the report's tests, with their rules. In the crowded one, a single withdrawal loses
+// many awards.
+pub fn varied_results(world: World, seed: u32) -> List<(Rules, Amendment)> {
   var crowded = crowded_case(seed)
   crowded.rules.awards = Map.of_pairs([
     ("any", Award {}),
     ("whole team", Award { min_routines: crowded.team.entries.size }),
   ])
-  [world.case().amended(), crowded.amended()]
+  [world.case(), crowded].map(case => (case.rules, case.amended()))
 }
 
 // A place that too many routines need, and those of them with a better right than this one. Those

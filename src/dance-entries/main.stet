@@ -58,11 +58,15 @@ fn output_for(options: Options) -> Text {
     }
 
     if options.json { return json_text(SubstitutionJson(substitution)) }
-    return report.render(substitution.amendment, substitution.picks)
+    return report.render(rules, request.submitted, substitution.amendment, substitution.picks)
   }
 
   amendment = dance_entries.amend(rules, team, request) catch e { fail Failure.refused("{e}") }
-  if options.json { json_text(amendment) } else { report.render(amendment) }
+  if options.json {
+    json_text(amendment)
+  } else {
+    report.render(rules, request.submitted, amendment)
+  }
 }
 
 fn report_error(exit_code: u8, message: Str) -> u8 {

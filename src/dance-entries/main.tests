@@ -7,6 +7,7 @@ const rules_file: Str = embed "../../example/rules.json"
 const team_file: Str = embed "../../example/team.json"
 const changes_file: Str = embed "../../example/changes.json"
 const example_report: Str = embed "../../example/report.txt"
+const example_date_line = "Submitted on 2027-01-20, after the deadline of 2027-01-15.\n\n"
 
 fn with_example(scene: fn()) {
   scenarios.run(
@@ -214,7 +215,7 @@ test "a join can grow a cast beyond what was paid for" with scenarios {
   with_example(() => {
     write_file("changes", one_change("2027-01-20", ava_joins_tides))
     printed = run_command("rules team changes").stdout
-    expect printed.starts_with("Amended\n  Tides: Teen Small Group, age 12\n")
+    expect printed.starts_with(example_date_line + "Amended\n  Tides: Teen Small Group, age 12\n")
     expect printed.contains("\n    in: Ava\n    cast: Bea, Cleo, Mia, Ava\n")
     expect printed.contains("\n  Tides     220.00       2.50       10.00  225.00        7.50\n")
     expect printed.ends_with("\nThe team owes 7.50.\n")
@@ -257,11 +258,18 @@ fn substitutes_section(lines: [Str]) -> Text {
   "Substitutes\n" + lines.map(line => "  {line}\n").join("") + "\n"
 }
 
+// Returns the report with one more section, just below its date.
+fn with_section(first_section: Str, report: Str) -> Text {
+  (date_line, rest) = report.cut_text("\n\n")
+  "{date_line}\n\n{first_section}{rest else panic("a report goes on below its date")}"
+}
+
 test "a standby whom the changes take out is passed over" with scenarios {
   with_example(() => {
     printed = run_with(standbys_named(["Mia", "Zoe"])).stdout
     expect printed.starts_with(
-      substitutes_section(["Storm: Zoe joins", "Echo: Zoe joins"])
+      example_date_line
+        + substitutes_section(["Storm: Zoe joins", "Echo: Zoe joins"])
         + "Amended\n  Storm: Junior Large Group, age 11\n"
     )
     expect printed.contains("""
@@ -284,7 +292,9 @@ test "the picks keep the awards, and their request gives the same report" with s
     standbys = standbys_named(["Zoe", "Uma"])
     first_section = substitutes_section(["Storm: Uma joins", "Echo: Zoe joins"])
     printed = run_with(standbys).stdout
-    expect printed.starts_with(first_section + "Amended\n  Storm: Teen Large Group, age 12\n")
+    expect printed.starts_with(
+      example_date_line + first_section + "Amended\n  Storm: Teen Large Group, age 12\n"
+    )
     expect not printed.contains("No longer eligible")
     expect printed.contains("\n  Diaz owes 51.66\n") and printed.contains("\n  Silva owes 158.33\n")
     expect printed.ends_with("\nThe team owes 30.00.\n")
@@ -299,7 +309,7 @@ test "the picks keep the awards, and their request gives the same report" with s
       == json.decode<Request>(changes_file.replace(`"Mia"}`, `"Mia"}` + picked))
 
     write_file("changes", result.at("request").json())
-    expect first_section + run_command("rules team changes").stdout == printed
+    expect with_section(first_section, run_command("rules team changes").stdout) == printed
     expect json.decode_strict<Amendment>(run_command("rules team changes --json").stdout)
       == json.decode<Amendment>(json_output)
   })
@@ -310,7 +320,9 @@ test "an earlier routine can use up a standby" with scenarios {
     add_lark()
     printed = run_with(standbys_named(["Zoe"])).stdout
     expect printed.starts_with(
-      substitutes_section(["Storm: Zoe joins", "Echo: no standby helps"]) + "Withdrawn\n  Echo: "
+      example_date_line
+        + substitutes_section(["Storm: Zoe joins", "Echo: no standby helps"])
+        + "Withdrawn\n  Echo: "
     )
     expect printed.contains("    cast: Dev\n\nAmended\n")
     expect printed.contains("\n  Tides: Teen Duet/Trio, age 12\n")
@@ -324,7 +336,8 @@ test "a standby only takes the routines that they're listed for" with scenarios 
     add_lark()
     printed = run_with(`[{"dancer": "Zoe", "routines": ["Echo"]}]`).stdout
     expect printed.starts_with(
-      substitutes_section(["Storm: no standby helps", "Echo: Zoe joins"])
+      example_date_line
+        + substitutes_section(["Storm: no standby helps", "Echo: Zoe joins"])
         + "Amended\n  Storm: Junior Small Group, age 11\n"
     )
     expect printed.ends_with("\nThe team owes 17.50.\n")
@@ -343,7 +356,8 @@ test "two standbys join one routine, and another needs nobody" with scenarios {
     write_file("changes", one_change("2027-01-20", changes.join(", ")))
     printed = run_with(standbys_named(["Uma", "Elin", "Zoe"])).stdout
     expect printed.starts_with(
-      substitutes_section(["Storm: Uma and Zoe join", "Tides: needs nobody"])
+      example_date_line
+        + substitutes_section(["Storm: Uma and Zoe join", "Tides: needs nobody"])
         + "Withdrawn\n  Wren: "
     )
     expect printed.contains("\nAmended\n  Storm: Teen Large Group, age 12\n")
@@ -362,15 +376,16 @@ test "after the deadline nobody is picked, and that's no refusal" with scenarios
       "Tides: too late for substitutes",
     ])
     rest = run_command("rules team changes").stdout
-    expect run_with(standbys_named(["Zoe"])) == CommandResult { stdout: first_section + rest }
+    expect run_with(standbys_named(["Zoe"]))
+      == CommandResult { stdout: with_section(first_section, rest) }
     expect rest.ends_with("\nThe team owes 20.00.\n")
   })
 }
 
 test "an empty list of standbys helps nobody" with scenarios {
   with_example(() => {
-    expect run_with("[]").stdout
-      == substitutes_section(["Storm: no standby helps", "Echo: no standby helps"]) + example_report
+    first_section = substitutes_section(["Storm: no standby helps", "Echo: no standby helps"])
+    expect run_with("[]").stdout == with_section(first_section, example_report)
   })
 }
 
@@ -525,7 +540,7 @@ test "the leaver can pay with standbys too, and the picks' request says so" with
 
     result = json.parse(run_with(standbys_named(["Zoe"]), "--json").stdout)
     write_file("changes", result.at("request").json())
-    expect first_section + run_command("rules team changes").stdout == printed
+    expect with_section(first_section, run_command("rules team changes").stdout) == printed
   })
 }
 
@@ -558,7 +573,6 @@ test "the picks' request keeps an empty list of changes" with scenarios {
   })
 }
 
-const example_date_line = "Submitted on 2027-01-20, after the deadline of 2027-01-15.\n\n"
 const standbys_file: Str = embed "../../example/standbys.json"
 
 test "the report begins with its date and the deadline that has passed" with scenarios {

@@ -1,14 +1,23 @@
 // Writes an amendment for a coach to read.
-import dance_entries { Amendment, Category, Charge, Limit, LostAward, Money, Pick, Reason, Routine }
+import dance_entries {
+  Amendment, Category, Charge, Limit, LostAward, Money, Pick, Reason, Routine, Rules,
+}
 import printf
+import time { Date }
 import unicode
 
-pub fn render(amendment: Amendment, picks: Map<Text, Pick> = Map()) -> Text {
+pub fn render(
+  rules: Rules,
+  submitted: Date,
+  amendment: Amendment,
+  picks: Map<Text, Pick> = Map(),
+) -> Text {
   affected = amendment.routines.filter(routine => routine.is_affected())
   withdrawn = affected.filter(routine => routine.after is :withdrawn(_))
   amended = affected.filter(routine => routine.after is :qualifies(_))
   unchanged = amendment.routines.filter(routine => not routine.is_affected())
   sections = [
+    date_line(rules, submitted),
     section("Substitutes", picks.map(pick_line)),
     section("Withdrawn", withdrawn.flat_map(routine_lines)),
     section("Amended", amended.flat_map(routine_lines)),
@@ -19,6 +28,14 @@ pub fn render(amendment: Amendment, picks: Map<Text, Pick> = Map()) -> Text {
     "The team {balance_text(amendment.team_adjustment)}.\n",
   ]
   sections.filter(text => not text.is_empty()).join("\n")
+}
+
+// The date is taken on trust, so the coach has to see it to notice a wrong one.
+fn date_line(rules: Rules, submitted: Date) -> Text {
+  "Submitted on {submitted}, " + match dance_entries.latest_deadline_passed(rules, submitted) {
+    some(deadline) => "after the deadline of {deadline}.\n"
+    none => "with no deadline passed.\n"
+  }
 }
 
 // Returns nothing if there are no lines.

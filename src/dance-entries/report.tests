@@ -2,6 +2,7 @@
 // the reasons is tested in main.tests.
 import dance_entries { Share }
 import ../model { World, varied_results }
+import ../samples { early, sample_rules }
 
 // Returns the lines below a heading, without the indent that they all have.
 fn lines_under(report: Str, heading: Str) -> List<Text> {
@@ -31,7 +32,7 @@ fn split_at(line: Str, separator: Str) -> (Text, Text) {
 }
 
 test "the report shows every withdrawal, and only survivors as going on" (world: World, seed: u32) {
-  for amendment in varied_results(world, seed) {
+  for (rules, amendment) in varied_results(world, seed) {
     var withdrawals = List<(Text, Text)>(), survivors = List<Text>()
     for routine in amendment.routines {
       match routine.after {
@@ -40,7 +41,7 @@ test "the report shows every withdrawal, and only survivors as going on" (world:
       }
     }
 
-    report = render(amendment)
+    report = render(rules, early, amendment)
     going_on = routines_under(report, "Amended") + routines_under(report, "Unchanged")
     expect routines_under(report, "Withdrawn") == withdrawals
     expect going_on.map(((title, _)) => title).sorted() == survivors.sorted()
@@ -48,8 +49,8 @@ test "the report shows every withdrawal, and only survivors as going on" (world:
 }
 
 test "the report shows every lost award" (world: World, seed: u32) {
-  for amendment in varied_results(world, seed) {
-    shown = lines_under(render(amendment), "No longer eligible").map(line => {
+  for (rules, amendment) in varied_results(world, seed) {
+    shown = lines_under(render(rules, early, amendment), "No longer eligible").map(line => {
       (subject, _) = split_at(line, ": ")
       split_at(subject, ", for ")
     })
@@ -93,8 +94,8 @@ fn read_bills(report: Str) -> List<Bill> {
   bills
 }
 
-fn expect_every_cent_shown(amendment: Amendment) {
-  report = render(amendment)
+fn expect_every_cent_shown(rules: Rules, amendment: Amendment) {
+  report = render(rules, early, amendment)
   bills = read_bills(report)
   expect bills == amendment.families.map((family, adjustment) => {
     own = amendment.shares.filter(share => share.family == family)
@@ -111,7 +112,9 @@ fn expect_every_cent_shown(amendment: Amendment) {
 }
 
 test "the report shows every family and every share to the cent" (world: World, seed: u32) {
-  for amendment in varied_results(world, seed) { expect_every_cent_shown(amendment) }
+  for (rules, amendment) in varied_results(world, seed) {
+    expect_every_cent_shown(rules, amendment)
+  }
 }
 
 // Generated competitions seldom come within a few cents of zero, and never have large amounts.
@@ -120,7 +123,7 @@ test "no amount is too small or too large to show" {
     List.filled_by(200, cents => cents + 1) + List.filled_by(16, power => 10.pow(power + 3) + 1)
   for cents in sizes + sizes.map(size => -size) + [Int.min_value(), Int.max_value()] {
     adjustment = Money.units(cents)
-    expect_every_cent_shown(Amendment {
+    expect_every_cent_shown(sample_rules(), Amendment {
       entries: [],
       routines: [],
       lost_awards: [],
@@ -133,8 +136,8 @@ test "no amount is too small or too large to show" {
 }
 
 test "the report shows every figure of every charge" (world: World, seed: u32) {
-  for amendment in varied_results(world, seed) {
-    rows = lines_under(render(amendment), "Organizer's charges")
+  for (rules, amendment) in varied_results(world, seed) {
+    rows = lines_under(render(rules, early, amendment), "Organizer's charges")
     expect rows.last_items(amendment.charges.size).map(row => row.words().list().join(" "))
       == amendment.charges.map(it => {
         "{it.title} {it.fee} {it.forfeited} {it.change_fee} {it.paid} {it.adjustment}"

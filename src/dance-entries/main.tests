@@ -633,3 +633,43 @@ test "every report begins with its date and the latest deadline passed" (
     expect outcome.stdout.lines().first_items(2) == ["Submitted on {submitted}, {expected}.", ""]
   })
 }
+
+test "a routine that never qualified says so, even if its reason is still the same" with scenarios {
+  with_example(() => {
+    write_file("changes", one_change("2027-01-20", ""))
+    printed = run_edited("team", "2016-05-14", "1916-05-14").stdout
+    expect printed.contains("""
+
+        Storm: no division takes an average age of 28
+          didn't qualify as paid for: no division takes an average age of 28
+          cast: Ava, Bea, Cleo, Dev, Elin, Mia
+
+      """)
+    expect printed.ends_with("\nThe team gets back 150.00.\n")
+  })
+}
+
+test "a withdrawal says so if the paid entries were already over its limit" with scenarios {
+  with_example(() => {
+    write_file("changes", one_change("2027-01-20", ""))
+    printed = run_edited("rules", `_dancer": 4`, `_dancer": 3`).stdout
+    expect printed.contains("""
+
+        Wren: Dev would be over the limit of 3 entries
+          was: Teen Solo, age 12
+          the paid entries were already over this limit
+          cast: Dev
+
+      """)
+    expect printed.ends_with("\nThe team gets back 62.50.\n")
+  })
+}
+
+test "paid entries that just filled a limit weren't over it" with scenarios {
+  with_example(() => {
+    write_file("changes", one_change("2027-01-20", ava_joins_tides.replace("Ava", "Dev")))
+    printed = run_command("rules team changes").stdout
+    expect printed.contains("\n  Tides: Dev would be over the limit of 4 entries\n")
+    expect not printed.contains("already over")
+  })
+}

@@ -5,7 +5,7 @@ import time { Date }
 import ./amendments { Amendment, LateSubstitute }
 import ./deadlines { Deadline }
 import ./money { Money }
-import ./organizer { Award, Category, Rules, Span }
+import ./organizer { Award, Category, Limit, Rules, Span }
 import ./generated_rules { Organizer }
 import ./roster { Change, ChangeError }
 import ./routines { Routine }
@@ -139,7 +139,7 @@ fn is_unchanged(routine: Routine) -> Bool {
   routine.after is :qualifies(_) and routine.cast.sorted() == routine.entry.cast.sorted()
 }
 
-fn Case.amended(self) -> Amendment { amend_early(@rules, @team, @changes, @leavers_pay) }
+pub fn Case.amended(self) -> Amendment { amend_early(@rules, @team, @changes, @leavers_pay) }
 
 fn Case.passed_deadlines(self) -> List<Deadline> {
   @rules.deadlines.filter(deadline => time.days_between(deadline.after, early) >= 1)
@@ -179,7 +179,7 @@ fn is_within(number: Int, span: Span) -> Bool {
   not (number < span.min or number > (span.max else 99))
 }
 
-fn Case.plain_category(self, cast: [Text]) -> Category? {
+pub fn Case.plain_category(self, cast: [Text]) -> Category? {
   if cast.is_empty() { return none }
 
   mean = F64(cast.sum(name => @plain_age(name))) / F64(year_parts * cast.size)
@@ -490,6 +490,15 @@ pub fn varied_results(world: World, seed: u32) -> List<(Rules, Amendment)> {
     ("whole team", Award { min_routines: crowded.team.entries.size }),
   ])
   [world.case(), crowded].map(case => (case.rules, case.amended()))
+}
+
+// Counts the paid entries that had a size and a division, and that the limit applied to.
+pub fn Case.paid_entries_under(self, limit: Limit) -> Int {
+  @as_paid().count(paid => match limit {
+    :dancer(name) => paid.cast.has(name)
+    :dancer_in_size(name, size) => paid.cast.has(name) and paid.category.size == size
+    :division(division) => paid.category.division == division
+  })
 }
 
 // A place that too many routines need, and those of them with a better right than this one. Those

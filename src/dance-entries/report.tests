@@ -1,7 +1,7 @@
 // Reads the printed report back as a coach would, and compares it with the result. The wording of
 // the reasons is tested in main.tests.
 import dance_entries { Share }
-import ../model { World, varied_results }
+import ../model { World, tangled_case, varied_results }
 import ../samples { early, sample_rules }
 
 // Returns the lines below a heading, without the indent that they all have.
@@ -46,6 +46,45 @@ test "the report shows every withdrawal, and only survivors as going on" (world:
     expect routines_under(report, "Withdrawn") == withdrawals
     expect going_on.map(((title, _)) => title).sorted() == survivors.sorted()
   }
+}
+
+// Returns the lines below each withdrawn routine, apart from those that list its dancers.
+fn remarks_by_title(report: Str) -> Map<Text, List<Text>> {
+  var remarks = Map<Text, List<Text>>(), title = ""
+  for line in lines_under(report, "Withdrawn") {
+    if line.strip_prefix("  ") is some(remark) {
+      if ["out: ", "in: ", "cast: "].any(label => remark.starts_with(label)) { continue }
+      remarks.get_or_insert(title, []).push(remark)
+    } else {
+      title = split_at(line, ": ").0
+    }
+  }
+
+  remarks
+}
+
+test "a withdrawal says just what was wrong with the entries as paid" (world: World, seed: u32) {
+  var case = each(world.case(), tangled_case(seed))
+  if each(false, true) { case.changes = [] }
+
+  amendment = case.amended()
+  var expected = Map<Text, List<Text>>()
+  for routine in amendment.routines {
+    :withdrawn(reason) = routine.after else continue
+    edit lines = expected.get_or_insert(routine.entry.title, [])
+    if case.plain_category(routine.entry.cast) is some(category) {
+      lines.push("was: {category_text(category)}")
+    } else {
+      :withdrawn(first_reason) = routine.before else panic("it had no category")
+      lines.push("didn't qualify as paid for: {reason_text(first_reason)}")
+    }
+
+    if reason is :over_limit(limit, allowed) and case.paid_entries_under(limit) > allowed {
+      lines.push("the paid entries were already over this limit")
+    }
+  }
+
+  expect remarks_by_title(render(case.rules, early, amendment)) == expected
 }
 
 test "the report shows every lost award" (world: World, seed: u32) {

@@ -19,6 +19,7 @@ None.
 13. `leavers_pay_change_fee` only changes who pays. The entries, withdrawals, lost awards, organizer's charges, team's amount and picks are the same with it as without.
 14. Nobody who is in a routine's new cast pays more for that routine because of `leavers_pay_change_fee`.
 15. The report always shows the date submitted and the latest deadline passed.
+16. The report says that a withdrawn routine didn't qualify as paid, or that its limit was already exceeded, exactly when that's true.
 
 ## Other rules
 - An exact age is whole years plus the part of a year since the last birthday, to the day, on the organizer's date. Only the average is rounded. The organizer may choose whole years instead.
@@ -35,6 +36,7 @@ None.
 - An entry that didn't qualify as it was paid for, or was over a limit already, is withdrawn too, unless the changes mend it.
 - Eligibility before the changes leaves the limits aside, so an entry that was over a limit already is reported as losing its awards.
 - If several of a withdrawn routine's limits are full, its reason names just one of them: a place that it lost to routines with a better right, and not one that its own withdrawal freed. Only the loser of a ring may have no such place, and then it names any that's full.
+- `the paid entries were already over this limit` is about the one limit that the withdrawal names. It's there even if that routine wasn't among those entries, or the changes took some of them out.
 - No discount survives a change. A routine whose cast changes is priced again by the fees supplied, less what was paid.
 - A forfeit comes out of the refunds, so it's borne by the dancers who would have had that money back, and not by the whole team.
 - The refund percentage applies to each routine's overpayment on its own, and the refund is rounded down to the cent.

@@ -49,6 +49,15 @@ The routine that newly asks for a place gives way, and among those the one that 
 
 Routines can also wait for each other's places, as when two duets each borrow a dancer from the other. **Then one of them may lose a place that it paid for, or lose to a routine that you listed later,** even where another choice would have avoided that. Such a request isn't refused, so read the withdrawals before you send it in. To try for another outcome, reorder the entries or alter the changes, and run it again.
 
+## When the paid entries are at fault
+
+An entry can be withdrawn though nobody left it, as after a mistyped birth date. These lines below a withdrawal say that something was wrong before your changes:
+
+| | |
+|-|-|
+| `didn't qualify as paid for:` | Its paid cast had no size or no division, for the reason given. |
+| `the paid entries were already over this limit` | That's the limit that the withdrawal names. Each paid entry that had a size and a division counts, with its paid cast. |
+
 ## Picking substitutes
 
     tmp/dance-entries example/rules.json example/team.json example/changes.json --standbys example/standbys.json
@@ -95,7 +104,7 @@ It fails with a `RulesError`, a `TeamError`, a `ChangeError`, a `LateSubstitute`
 
 `pick_substitutes(rules, team, request, standbys)` returns a `Substitution`, with the `picks` by title, the `request` that has their joins, and its `amendment`. It can also fail with a `StandbyError`.
 
-`latest_deadline_passed(rules, submitted)` returns the deadline that the report's first line gives, or none.
+`latest_deadline_passed(rules, submitted)` returns the deadline that the report's first line gives, or none. `limits_exceeded_as_paid(rules, amendment)` returns the set of limits that the paid entries were already over.
 
 ## What's proved
 
@@ -135,6 +144,7 @@ Picking nobody would meet all of that. It's only tested that the best choice is 
 Of what the report adds to a result:
 
 - **The deadline.** `latest_deadline_passed` returns the latest `after` that's before the date submitted. It returns none only if there's no such deadline, and then no deadline's terms apply.
+- **Limits already exceeded.** `limits_exceeded_as_paid` returns just the limits that more paid entries count toward than are allowed, by their paid casts and categories.
 
 The proofs don't promise that valid input gets a result. They don't rule out a panic, a call that never ends, a good change being refused, or amounts being wrongly refused as too large. They're about one request at a time, and don't cover reading the files or printing the report or the JSON.
 
@@ -148,6 +158,7 @@ The proofs don't promise that valid input gets a result. They don't rule out a p
   - that nobody gets back more than they paid over several requests in a row
 - Against trying every choice with `amend`, on generated competitions: which routines are short, that each gets the best choice or the right reason for none, and that picking causes no refusal. The program skips the choices that can't win, as src/prospects.stet explains. The `request` is also saved as JSON, read back and sent in.
 - By reading the printed report back, on generated competitions and on the large one below: that it shows every withdrawal and every lost award, and every family's amount and dancer's share to the cent, so that its families add up to its team line.
+- By reading it back on generated competitions alone: that a withdrawal says that it didn't qualify as paid for, or that its limit was already exceeded, exactly when that's true.
 - Through the command, on generated dates and deadlines: the report's first line.
 - By examples: the order among routines that want each other's places, that the first dancer with a blank family, or the first bad standby, is the one named, the wording of refusals, the report and the JSON.
 - Through the built program: 5,000 routines with 500 dropouts, which take under a second. The time grows with the square of the number of routines that all wait for each other's places.

@@ -8,6 +8,7 @@ import ./src/amendments
 import ./src/awards
 import ./src/charges
 import ./src/deadlines
+import ./src/entry_limits
 import ./src/families
 import ./src/money
 import ./src/organizer
@@ -99,4 +100,12 @@ pub fn latest_deadline_passed(rules: Rules, submitted: Date) -> Date? {
   claim result == deadlines.latest_passed(rules.deadlines, submitted)
 
   deadlines.latest_passed(rules.deadlines, submitted)
+}
+
+// Returns the limits that the paid entries were over before any change. What's proved of the result
+// is in src/entry_limits.stet.
+pub fn limits_exceeded_as_paid(rules: Rules, amendment: Amendment) -> Set<Limit> {
+  claim result == entry_limits.exceeded_as_paid(rules, amendment.routines)
+
+  entry_limits.exceeded_as_paid(rules, amendment.routines)
 }

@@ -128,6 +128,32 @@ fn Tally.first_full(self, rules: Rules, needed: Set<Limit>) -> (Limit, Size)? {
   none
 }
 
+// Returns the limits that the entries were over as they were paid for. An entry that had no size or
+// no division took no place.
+pub fn exceeded_as_paid(rules: Rules, routines: [Routine]) -> Set<Limit> {
+  claim every limit: Limit {
+    paid_count = routines.count(routine => counts_toward(routine.entry.cast, routine.before, limit))
+    result.has(limit) == (rules.max_entries(limit) is some(allowed) and paid_count > allowed)
+  }
+
+  var paid = Tally {}
+  for index, routine in routines {
+    invariant every limit: Limit {
+      paid.count(limit)
+        == routines[..index].count(it => counts_toward(it.entry.cast, it.before, limit))
+    }
+
+    paid.add(places(routine.entry.cast, routine.before))
+  }
+
+  var exceeded = Set<Limit>()
+  for limit, count in paid.counts {
+    if rules.max_entries(limit) is some(allowed) and count > allowed { exceeded.add(limit) }
+  }
+
+  exceeded
+}
+
 pub fn needs_of(routine: Routine) -> List<Need> {
   paid_for = places(routine.entry.cast, routine.before)
   places(routine.cast, routine.after).map(limit => Need { limit, is_paid_for: paid_for.has(limit) })

@@ -16,11 +16,12 @@ pub fn render(
   withdrawn = affected.filter(routine => routine.after is :withdrawn(_))
   amended = affected.filter(routine => routine.after is :qualifies(_))
   unchanged = amendment.routines.filter(routine => not routine.is_affected())
+  exceeded = dance_entries.limits_exceeded_as_paid(rules, amendment)
   sections = [
     date_line(rules, submitted),
     section("Substitutes", picks.map(pick_line)),
-    section("Withdrawn", withdrawn.flat_map(routine_lines)),
-    section("Amended", amended.flat_map(routine_lines)),
+    section("Withdrawn", withdrawn.flat_map(routine => routine_lines(routine, exceeded))),
+    section("Amended", amended.flat_map(routine => routine_lines(routine, exceeded))),
     section("Unchanged", unchanged.map(headline)),
     section("No longer eligible", amendment.lost_awards.map(lost_award_line)),
     section("Organizer's charges", charge_lines(amendment.charges)),
@@ -60,13 +61,18 @@ fn headline(routine: Routine) -> Text {
   }
 }
 
-fn routine_lines(routine: Routine) -> List<Text> {
+// `exceeded` has the limits that the paid entries were over.
+fn routine_lines(routine: Routine, exceeded: Set<Limit>) -> List<Text> {
   var lines: List<Text> = [headline(routine)]
-  if routine.before != routine.after {
-    lines.push(match routine.before {
-      :qualifies(category) => "  was: {category_text(category)}"
-      :withdrawn(reason) => "  didn't qualify as paid for: {reason_text(reason)}"
-    })
+  match routine.before {
+    :qualifies(category) => if routine.after != routine.before {
+      lines.push("  was: {category_text(category)}")
+    }
+    :withdrawn(reason) => lines.push("  didn't qualify as paid for: {reason_text(reason)}")
+  }
+
+  if routine.after is :withdrawn(:over_limit(limit, _)) and exceeded.has(limit) {
+    lines.push("  the paid entries were already over this limit")
   }
 
   groups = [("out", routine.leavers()), ("in", routine.joiners()), ("cast", routine.cast)]

@@ -112,6 +112,14 @@ test "a blank family is refused, even for a dancer who is in no routine" with sc
   })
 }
 
+test "a family name that begins or ends with white space is refused" with scenarios {
+  with_example(() => {
+    expect run_edited("team", "Silva", each("Lee ", "\u{a0}Lee"))
+      == refusal("Zoe's family name begins or ends with white space")
+    expect run_edited("team", "Silva", "De Silva").stdout.contains("\n  De Silva owes 78.33\n")
+  })
+}
+
 test "a mistake in a change is named" with scenarios {
   with_example(() => {
     expect run_edited("changes", "Zoe", "Zed") == refusal("change 1: Zed isn't on the team")

@@ -159,6 +159,11 @@ pub fn amend(rules: Rules, team: Team, request: Request) -> Amendment {
     every _, dancer in team.dancers { not dancer.family.is_blank() }
   }
 
+  // No stray space before or after a family's name splits its bill in two.
+  claim if succeeds {
+    every _, dancer in team.dancers { dancer.has_trimmed_family() }
+  }
+
   // Picking substitutes can foresee the routines and the lost awards, without working out the
   // money.
   claim if succeeds {

@@ -35,6 +35,12 @@ TeamError is Shown {
   }
 }
 
+// The family has a name, and neither end of it is white space, which wouldn't show on a bill.
+internal spec fn Dancer.has_trimmed_family(self) -> Bool {
+  chars = utf8_chars(@family)
+  chars.size > 0 and not is_blank_char(chars[0]) and not is_blank_char(chars[chars.size - 1])
+}
+
 internal spec fn Team.has_distinct_titles(self) -> Bool {
   @entries.all_distinct(entry => entry.title)
 }

@@ -10,7 +10,7 @@ None.
 4. The families' adjustments add up to the team's, to the cent.
 5. Nobody gets back more than they paid, or is charged for a routine that they left or that didn't change.
 6. Every lost eligibility for an overall award is reported, even of a routine that nobody left.
-7. No result comes from an award with an empty list of sizes or divisions, or from a dancer with a blank family.
+7. No result comes from an award with an empty list of sizes or divisions, or from a dancer whose family is blank, or begins or ends with white space.
 8. The report shows every withdrawal and every lost award that the result has.
 9. The report shows every family's amount and every dancer's share to the cent, so its families add up to its team line.
 10. Picked substitutes never do harm: every routine that would go on without them still goes on, and no award is lost that would have been kept.
@@ -26,8 +26,8 @@ None.
 - A birthday on February 29 falls on March 1 in a common year.
 - Sizes, and divisions, may leave gaps but may not overlap.
 - An award that nothing can win, such as one for solos of two dancers, is accepted, unless it has an empty list or an unknown name.
-- Names are compared exactly, in case and in white space, so "Lee", "lee" and "Lee " are three families.
-- A blank family is refused even if its dancer is in no routine, and the first such dancer listed is named. White space is Unicode's, along with the zero-width spaces and joiners.
+- Names are compared exactly, in case and in white space, so "De Silva" with one space and with two are different families. Only a family's name is refused for white space at its ends.
+- A family that's blank, or begins or ends with white space, is refused even if its dancer is in no routine, and the first dancer listed with either mistake is named. White space is Unicode's, along with the zero-width spaces and joiners.
 - The report's first line names the latest deadline passed even if that one changes no terms. The JSON doesn't have it.
 - Only the net effect of a request counts. Changes that cancel out cost nothing, and leave the entry as it was, even in the order of its cast.
 - One bad change refuses the whole request, and so does a substitute after their deadline, whether they come by a swap or a join. A dancer can leave at any time.

@@ -26,7 +26,7 @@ Start from the files in example/. Fields marked ? may be left out, and unknown f
 | `deadlines`? | Each applies from the day following its `after`, and sets `refund_percent`?, `change_fee`? or `allows_substitutes`?. The strictest terms that apply win. |
 | `awards`? | By name: the `sizes`?, `divisions`? and `min_dancers`? that a routine needs, and `min_routines`?, how many such routines the team needs. To allow any size or division, leave its list out. An empty list is refused. |
 
-The **team** has `dancers` by name, substitutes included, each with a `family` and the date when they were `born`. Dancers with the same `family` share a bill, so give unrelated families different names. A `family` that's empty or all white space is refused. Its `entries` each have a `title`, a `cast` and the total `paid`. List the ones that matter most first.
+The **team** has `dancers` by name, substitutes included, each with a `family` and the date when they were `born`. Dancers with the same `family` share a bill, so give unrelated families different names. A `family` that's empty, or begins or ends with white space, is refused. Its `entries` each have a `title`, a `cast` and the total `paid`. List the ones that matter most first.
 
 The **changes** have the date when they're `submitted`, and a list of `changes`, made in order. Each has a `type` (`leave`, `swap` or `join`) and a `dancer`. A swap has a `substitute`. A leave or a swap has a `routine`? if it doesn't apply to all of that dancer's routines. A join needs a `routine`, and puts the dancer at the end of its cast, which may grow beyond what was paid for. Fees, limits and the deadline apply as they do to a swap's substitute.
 
@@ -119,7 +119,7 @@ For every result that `amend` returns:
 - **Charges.** There's one for each routine that changed or was withdrawn, and no other. Each follows the price list and the strictest terms of the deadlines that have passed. None refunds more than was paid, and a withdrawal never costs extra.
 - **Dancers.** Nobody gets back more than their equal part of an entry's `paid`, or is charged for a routine that they left, that was withdrawn or that didn't change.
 - **Shares.** The new cast shares the new fee equally, and the paid cast is credited equally with what was paid, both to the cent. A forfeit only comes out of refunds, but how it's divided among them is only tested. The change fee is then added as "Who pays a change fee" says, to the cent.
-- **Families.** No dancer's family is blank. Each family's adjustment is the sum of its own dancers' shares. The families add up to the team's adjustment, which is the sum of the charges.
+- **Families.** No dancer's family is blank, or begins or ends with white space. Each family's adjustment is the sum of its own dancers' shares. The families add up to the team's adjustment, which is the sum of the charges.
 
 For any request that gets a result both with `leavers_pay_change_fee` and without it:
 
@@ -129,7 +129,7 @@ For any request that gets a result both with `leavers_pay_change_fee` and withou
 When `amend` refuses:
 
 - **Rules** are refused if their categories overlap, or an award has an empty list or names a category that doesn't exist, and for nothing else.
-- **A team** is refused only for a repeated title, a birth after the age date, a blank family, or a cast that's empty or has a stranger or a dancer twice.
+- **A team** is refused only for a repeated title, a birth after the age date, a family that's blank or begins or ends with white space, or a cast that's empty or has a stranger or a dancer twice.
 - **A substitute** is refused as late only if someone does join after the deadline.
 
 For every result that `pick_substitutes` returns:
@@ -160,7 +160,7 @@ The proofs don't promise that valid input gets a result. They don't rule out a p
 - By reading the printed report back, on generated competitions and on the large one below: that it shows every withdrawal and every lost award, and every family's amount and dancer's share to the cent, so that its families add up to its team line.
 - By reading it back on generated competitions alone: that a withdrawal says that it didn't qualify as paid for, or that its limit was already exceeded, exactly when that's true.
 - Through the command, on generated dates and deadlines: the report's first line.
-- By examples: the order among routines that want each other's places, that the first dancer with a blank family, or the first bad standby, is the one named, the wording of refusals, the report and the JSON.
+- By examples: the order among routines that want each other's places, that the first dancer with a bad family name, or the first bad standby, is the one named, the wording of refusals, the report and the JSON.
 - Through the built program: 5,000 routines with 500 dropouts, which take under a second. The time grows with the square of the number of routines that all wait for each other's places.
 - Through the built program: picking for 80 short routines from 60 standbys, which takes under five seconds on four teams, and usually under one. It's slowest when many routines are over a limit. The time grows with the square of the number of routines, so 2,000 take about a minute.
 - From another project, which adds the library and builds the command on it.

@@ -17,6 +17,7 @@ Team is Json
 pub type TeamError =
   | born_too_late(dancer: Text, age_date: Date)
   | blank_family(dancer: Text)
+  | padded_family(dancer: Text)
   | repeated_title(Text)
   | empty_cast(title: Text)
   | unknown_dancer(title: Text, dancer: Text)
@@ -27,6 +28,7 @@ TeamError is Shown {
     match self {
       :born_too_late(dancer, age_date) => "{dancer} was born after {age_date}, when ages are taken"
       :blank_family(dancer) => "{dancer} has no family name"
+      :padded_family(dancer) => "{dancer}'s family name begins or ends with white space"
       :repeated_title(title) => "two entries are called {title}"
       :empty_cast(title) => "{title} has no dancers"
       :unknown_dancer(title, dancer) => "{title} lists {dancer}, who isn't on the team"
@@ -52,7 +54,7 @@ internal spec fn Team.can_field(self, cast: [Text]) -> Bool {
 
 internal spec fn Team.is_sound(self, age_date: Date) -> Bool {
   @has_distinct_titles()
-    and (every _, dancer in @dancers { dancer.born <= age_date and not dancer.family.is_blank() })
+    and (every _, dancer in @dancers { dancer.born <= age_date and dancer.has_trimmed_family() })
     and (every entry in @entries { entry.cast.size > 0 and @can_field(entry.cast) })
 }
 
@@ -63,6 +65,7 @@ internal fn Team.validate(self, age_date: Date) {
   for name, dancer in @dancers {
     if dancer.born > age_date { fail TeamError.born_too_late(name, age_date) }
     if dancer.family.is_blank() { fail TeamError.blank_family(name) }
+    if is_padded(dancer.family) { fail TeamError.padded_family(name) }
   }
 
   var titles = Set<Text>()
@@ -82,6 +85,14 @@ internal fn Team.validate(self, age_date: Date) {
       if not listed.add(name) { fail TeamError.repeated_dancer(entry.title, name) }
     }
   }
+}
+
+// Whether the name begins or ends with white space. This goes by `is_blank`, since trimming would
+// miss the zero-width characters.
+fn is_padded(name: Str) -> Bool {
+  chars = name.char_list()
+  first = chars.first() else return false
+  "{first}".is_blank() or "{chars[chars.size - 1]}".is_blank()
 }
 
 // Returns the dates of birth of these dancers, who must be on the team.

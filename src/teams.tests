@@ -33,6 +33,13 @@ test "the first dancer listed whose family is empty or all white space is named"
   expect validate_families(["Lee", blank, ""]) fails :blank_family("spare 8")
 }
 
-test "a family name may have white space in it or around it" {
-  expect validate_families([" Lee", "Lee\t", "de la Cruz", "李", "-"]) succeeds
+test "so is the first whose family begins or ends with white space, if they come earlier" {
+  space = each(" ", "\t", "\r\n", "\u{a0}", "\u{3000}", "\u{200b}", "\u{200d}", "\u{feff}")
+  padded = each("{space}Lee", "Lee{space}", "{space}李{space}")
+  expect validate_families(["Lee", padded, "", " Lee"]) fails :padded_family("spare 8")
+  expect validate_families(["Lee", space, padded]) fails :blank_family("spare 8")
+}
+
+test "a family name may have white space inside it" {
+  expect validate_families(["de la Cruz", "a\u{a0}\u{200d}b", "Voilà", "李", "-"]) succeeds
 }

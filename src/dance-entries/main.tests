@@ -416,6 +416,15 @@ test "bad standbys are refused" with scenarios {
   })
 }
 
+test "a second list of standbys is refused as a wrong option" with scenarios {
+  with_example(() => {
+    write_file("nobody", "[]")
+    outcome = run_with(standbys_file, each("--standbys nobody", "--standbys=nobody"))
+    expect outcome.exit_code == 2 and outcome.stdout == ""
+    expect outcome.stderr.contains("--standbys was given twice")
+  })
+}
+
 fn set_leavers_pay(value: Str) {
   edit_file("changes", `"submitted"`, `"leavers_pay_change_fee": ` + value + `, "submitted"`)
 }

@@ -11,7 +11,7 @@ That prints [example/report.txt](example/report.txt), where one injury turns a T
 
 **The date submitted is taken on trust.** It's never compared with today's, and a wrong year can skip the deadlines, so check the report's first line. That gives the date, and the latest deadline that has passed, if any has.
 
-The exit code is 0 for a result (even one with withdrawals), 1 if the input is refused, 2 for a wrong option or an unreadable file, and 3 if output was lost.
+The exit code is 0 for a result (even one with withdrawals), 1 if the input is refused, 2 for a wrong or repeated option or an unreadable file, and 3 if output was lost.
 
 ## The input
 

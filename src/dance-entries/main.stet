@@ -74,7 +74,10 @@ fn report_error(exit_code: u8, message: Str) -> u8 {
 }
 
 fn main() -> u8 {
-  options = cli.read<Options>("dance-entries") catch e { return cli.report(e) }
+  options = cli.read<Options>("dance-entries", reject_repeats: true) catch e {
+    return cli.report(e)
+  }
+
   output = output_for(options) catch failure {
     return match failure {
       :refused(message) => report_error(1, message)

@@ -86,6 +86,26 @@ test "a mistake in the rules or the team is named" with scenarios {
   })
 }
 
+fn expect_refusal_naming(outcome: CommandResult, name: Str, field: Str) {
+  expect outcome.exit_code == 1 and outcome.stdout == ""
+  expect outcome.stderr.contains(name) and outcome.stderr.contains(field)
+}
+
+test "a refusal says whose details are wrong, even in a file of one line" with scenarios {
+  with_example(() => {
+    if each(false, true) {
+      write_file("rules", rules_file.replace("\n", ""))
+      write_file("team", team_file.replace("\n", ""))
+    }
+
+    expect_refusal_naming(run_edited("team", "2015-03-21", "2015-02-30"), "Cleo", "born")
+    expect_refusal_naming(run_edited("rules", "55", "-5"), "Small Group", "per_dancer")
+    expect_refusal_naming(run_edited("rules", `"min": 12`, `"min": 15`), "Teen", "ages")
+    misspelled = run_edited("rules", "min_dancers", "min_dancer")
+    expect_refusal_naming(misspelled, "Teen Team Cup", "min_dancer")
+  })
+}
+
 test "an award with an empty list is refused" with scenarios {
   with_example(() => {
     expect run_edited("rules", `["Teen"]`, `["Teen"], "sizes": []`)

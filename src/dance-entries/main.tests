@@ -106,6 +106,51 @@ test "a refusal says whose details are wrong, even in a file of one line" with s
   })
 }
 
+// Where each kind of name is in the example, and the fields of its details.
+table Named | file: Str | group: Str  | sample: Str     | fields: Str {
+  dancer    | "team"    | "dancers"   | "Cleo"          | "family born"
+  size      | "rules"   | "sizes"     | "Solo"          | "dancers fee max_entries_per_dancer"
+  division  | "rules"   | "divisions" | "Teen"          | "ages max_entries"
+  award     | "rules"   | "awards"    | "Teen Team Cup" | "divisions min_dancers min_routines"
+}
+
+type Slip = wrong_type | unknown_field | repeated_field
+type Letter = Int where 0 <= it <= 9
+type Letters = List<Letter> where it.size <= 8
+
+const letters: List<Text> = ["a", "B", " ", ".", "/", "'", "\"", "\\", "ë", "李"]
+
+// Some programs write every character that isn't ASCII as an escape.
+fn json_name(name: Str, is_escaped: Bool) -> Text {
+  quoted = json.quote(name)
+  if is_escaped { quoted.replace("ë", `\u00eb`).replace("李", `\u674e`) } else { quoted }
+}
+
+test "any mistake in anyone's details is refused with their name and the field" (
+  named: Named,
+  spelling: Letters,
+  is_escaped: Bool,
+  slip: Slip,
+) with scenarios {
+  name = spelling.map(letter => letters[letter]).join("")
+  with_example(() => {
+    details = json.parse(if named is :dancer { team_file } else { rules_file })
+    for field in named.fields.words() {
+      value = details.at(named.group).at(named.sample).at(field).json()
+      (wrong_field, members) = match slip {
+        :wrong_type => ("{field}", "\"{field}\": true")
+        :unknown_field => ("{field}_", "\"{field}_\": {value}")
+        :repeated_field => ("{field}", "\"{field}\": {value}, \"{field}\": {value}")
+      }
+
+      sample = "\"{named.sample}\": \{"
+      mistaken = "{json_name(name, is_escaped)}: \{{members}}, "
+      outcome = run_edited(named.file, sample, mistaken + sample)
+      expect_refusal_naming(outcome, "{named.group}.{name}.", ".{wrong_field}")
+    }
+  })
+}
+
 test "an award with an empty list is refused" with scenarios {
   with_example(() => {
     expect run_edited("rules", `["Teen"]`, `["Teen"], "sizes": []`)

@@ -29,6 +29,7 @@ None.
 - Names are compared exactly, in case and in white space, so "De Silva" with one space and with two are different families. Only a family's name is refused for white space at its ends.
 - A family that's blank, or begins or ends with white space, is refused even if its dancer is in no routine, and the first dancer listed with either mistake is named. White space is Unicode's, along with the zero-width spaces and joiners.
 - The report's first line names the latest deadline passed even if that one changes no terms. The JSON doesn't have it.
+- A refusal shows only about the first 100 bytes of a name whose details are wrong. A file that isn't JSON at all is refused with a line and a column, and no name.
 - Only the net effect of a request counts. Changes that cancel out cost nothing, and leave the entry as it was, even in the order of its cast.
 - One bad change refuses the whole request, and so does a substitute after their deadline, whether they come by a swap or a join. A dancer can leave at any time.
 - At a limit, the routine that newly asks for a place gives way, and among those the one that the coach listed last.

@@ -25,7 +25,17 @@ type Failure = refused(Text) | unreadable(Text)
 // Reads strictly, since a misspelled limit or deadline would otherwise be ignored.
 fn load<T: Json + Owned>(file: cli.File, role: Str) -> T {
   contents = io.read(file.path()) catch e { fail Failure.unreadable("{e}") }
-  json.decode_strict<T>(contents) catch e { fail Failure.refused("in the {role}: {e}") }
+  json.decode_strict<T>(contents) catch e { fail Failure.refused("in the {role}: {explain(e)}") }
+}
+
+// An error's own text is meant for a log, and has a star in place of a name such as a dancer's.
+fn explain(mistake: json.Error) -> Text {
+  if not mistake.logged_path().has('*') { return "{mistake}" }
+
+  // The path spells names as the file does, escapes and all. A very long one may be cut inside an
+  // escape, and is then left that way.
+  path = json.unquote("\"{mistake.path}\"") else mistake.path
+  "\"{path}\": {mistake.reason}"
 }
 
 // With standbys, the JSON has two more fields beside the amendment's own.

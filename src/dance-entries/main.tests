@@ -57,7 +57,7 @@ test "bad input is refused, with what's wrong" with scenarios {
     expect run_edited("rules", `"min": 12`, `"min": 11`)
       == refusal("the divisions Junior and Teen overlap")
     expect run_edited("rules", `"min": 12`, `"min": 15`)
-      == refusal(`in the rules: "divisions.*.ages, line 11": min is above max`)
+      == refusal(`in the rules: "divisions.Teen.ages": min is above max`)
     expect run_edited("team", `["Dev"]`, `["Deb"]`)
       == refusal("Wren lists Deb, who isn't on the team")
     expect run_edited("changes", "Zoe", "Bea") == refusal("change 1: Bea is already in Tides")

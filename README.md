@@ -158,7 +158,7 @@ The proofs don't promise that valid input gets a result. They don't rule out a p
   - that nobody gets back more than they paid over several requests in a row
 - Against trying every choice with `amend`, on generated competitions: which routines are short, that each gets the best choice or the right reason for none, and that picking causes no refusal. The program skips the choices that can't win, as src/prospects.stet explains. The `request` is also saved as JSON, read back and sent in.
 - By reading the printed report back, on generated competitions and on the large one below: that it shows every withdrawal and every lost award, and every family's amount and dancer's share to the cent, so that its families add up to its team line.
-- By reading it back on generated competitions alone: that a withdrawal says that it didn't qualify as paid for, or that its limit was already exceeded, exactly when that's true.
+- By reading it back in the same way: that a withdrawal says that it didn't qualify as paid for, or that its limit was already exceeded, exactly when that's true.
 - Through the command, on generated dates and deadlines: the report's first line. On generated names: that a refusal says whose details are wrong.
 - By examples: the order among routines that want each other's places, that the first dancer with a bad family name, or the first bad standby, is the one named, the wording of refusals, the report and the JSON.
 - Through the built program: 5,000 routines with 500 dropouts, which take under a second. The time grows with the square of the number of routines that all wait for each other's places.

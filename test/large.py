@@ -80,6 +80,17 @@ survivors = {entry["title"] for entry in amendment["entries"]}
 withdrawn = [entry["title"] for entry in entries if entry["title"] not in survivors]
 assert re.findall(r"^  (\S.*?): ", section("Withdrawn"), re.M) == withdrawn
 
+assert report.startswith("Submitted on 2027-01-20, after the deadline of 2027-01-15.\n\n")
+
+# Every entry had a size and a division, so all of them count toward a dancer's limit as paid.
+assert all("qualifies" in routine["before"] for routine in amendment["routines"])
+paid_for = Counter(name for entry in entries for name in entry["cast"])
+over_limit = re.findall(r": (dancer \d+) would be over .* entries\n    was: .*\n    (.*)", report)
+assert over_limit
+for name, line in over_limit:
+    was_over = paid_for[name] > PER_DANCER
+    assert (line == "the paid entries were already over this limit") == was_over
+
 losses = [(lost["title"], lost["award"]) for lost in amendment["lost_awards"]]
 assert re.findall(r"^  (.*?), for (.*?): ", section("No longer eligible"), re.M) == losses
 

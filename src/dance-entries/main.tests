@@ -1,7 +1,8 @@
 // These tests run the real main on a simulated machine, with the files in example/.
-import dance_entries { Deadline }
+import dance_entries { Change, Deadline }
 import time { Date }
 import server/scenarios { CommandResult, read_file, run_command, write_file }
+import ../samples { date, joins, leaves, swaps }
 
 const rules_file: Str = embed "../../example/rules.json"
 const team_file: Str = embed "../../example/team.json"
@@ -27,8 +28,9 @@ fn run_edited(file: Str, from: Str, to: Str) -> CommandResult {
   outcome
 }
 
-fn one_change(submitted: Str, change: Str) -> Text {
-  `{"submitted": "` + submitted + `", "changes": [` + change + "]}"
+// Replaces the example's changes.
+fn write_changes(submitted: Str, changes: List<Change>) {
+  write_file("changes", json.encode(Request { submitted: date(submitted), changes }))
 }
 
 fn refusal(message: Str) -> CommandResult {
@@ -171,7 +173,7 @@ test "of the dancers with a blank family, the first is named" with scenarios {
 
 test "a blank family is refused, even for a dancer who is in no routine" with scenarios {
   with_example(() => {
-    write_file("changes", `{"submitted": "2027-01-20", "changes": []}`)
+    write_changes("2027-01-20", [])
     uma = `"Uma": {"family": " \t", "born": "2014-05-05"}`
     expect run_edited("team", `"Zoe": {`, uma + `, "Zoe": {`) == refusal("Uma has no family name")
   })
@@ -237,10 +239,7 @@ test "the report's lines that the example doesn't show" with scenarios {
 
 test "a withdrawn routine's lost award is reported" with scenarios {
   with_example(() => {
-    write_file(
-      "changes",
-      one_change("2027-01-20", `{"type": "leave", "dancer": "Dev", "routine": "Wren"}`),
-    )
+    write_changes("2027-01-20", [leaves("Dev", "Wren")])
     printed =
       run_edited("rules", `"awards": {`, `"awards": {"Top Solo": {"sizes": ["Solo"]},`).stdout
     expect printed.contains("\nNo longer eligible\n  Wren, for Top Solo: it's withdrawn\n\n")
@@ -249,11 +248,9 @@ test "a withdrawn routine's lost award is reported" with scenarios {
   })
 }
 
-const mia_for_zoe = `{"type": "swap", "dancer": "Mia", "substitute": "Zoe", "routine": "Tides"}`
-
 test "a debt of less than 1.00 is shown" with scenarios {
   with_example(() => {
-    write_file("changes", one_change("2027-01-20", mia_for_zoe))
+    write_changes("2027-01-20", [swaps("Mia", "Zoe", "Tides")])
     printed = run_edited("rules", `"change_fee": 10`, `"change_fee": 2`).stdout
     expect printed.contains("\n  Okafor owes 0.67\n    Bea owes 0.67 for Tides\n")
     expect printed.contains("\n  Novak owes 0.67\n    Cleo owes 0.67 for Tides\n")
@@ -265,7 +262,7 @@ test "a debt of less than 1.00 is shown" with scenarios {
 
 test "a refund of one cent is shown" with scenarios {
   with_example(() => {
-    write_file("changes", one_change("2027-01-15", mia_for_zoe))
+    write_changes("2027-01-15", [swaps("Mia", "Zoe", "Tides")])
     printed = run_edited("team", "225", "225.03").stdout
     expect printed.contains("\n  Okafor gets back 0.01\n    Bea gets back 0.01 for Tides\n")
     expect printed.contains("\n  Novak gets back 0.01\n    Cleo gets back 0.01 for Tides\n")
@@ -282,11 +279,34 @@ test "a substitute after the deadline is refused" with scenarios {
   })
 }
 
-const ava_joins_tides = `{"type": "join", "dancer": "Ava", "routine": "Tides"}`
+// The other tests have their changes encoded for them, so this one spells them as a coach would.
+test "each kind of change is read as README.md spells it" with scenarios {
+  with_example(() => {
+    write_changes("2027-01-20", [
+      leaves("Dev", "Wren"),
+      leaves("Elin"),
+      swaps("Mia", "Zoe", "Tides"),
+      joins("Ava", "Tides"),
+    ])
+    expected = run_command("rules team changes").stdout
+    write_file(
+      "changes",
+      """
+        \{"submitted": "2027-01-20", "changes": [
+          \{"type": "leave", "dancer": "Dev", "routine": "Wren"},
+          \{"type": "leave", "dancer": "Elin"},
+          \{"type": "swap", "dancer": "Mia", "substitute": "Zoe", "routine": "Tides"},
+          \{"type": "join", "dancer": "Ava", "routine": "Tides"}
+        ]}
+        """,
+    )
+    expect run_command("rules team changes") == CommandResult { stdout: expected }
+  })
+}
 
 test "a join can grow a cast beyond what was paid for" with scenarios {
   with_example(() => {
-    write_file("changes", one_change("2027-01-20", ava_joins_tides))
+    write_changes("2027-01-20", [joins("Ava", "Tides")])
     printed = run_command("rules team changes").stdout
     expect printed.starts_with(example_date_line + "Amended\n  Tides: Teen Small Group, age 12\n")
     expect printed.contains("\n    in: Ava\n    cast: Bea, Cleo, Mia, Ava\n")
@@ -297,11 +317,11 @@ test "a join can grow a cast beyond what was paid for" with scenarios {
 
 test "a join is refused as a swap's substitute is, and needs a routine" with scenarios {
   with_example(() => {
-    write_file("changes", one_change("2027-01-20", ava_joins_tides))
+    write_changes("2027-01-20", [joins("Ava", "Tides")])
     expect run_edited("changes", "2027-01-20", "2027-02-16")
       == refusal("Ava can't join Tides, as the deadline for substitutes has passed")
     expect run_edited("changes", "Ava", "Bea") == refusal("change 1: Bea is already in Tides")
-    expect run_edited("changes", `, "routine": "Tides"`, "").exit_code == 1
+    expect run_edited("changes", `,"routine":"Tides"`, "").exit_code == 1
   })
 }
 
@@ -376,10 +396,9 @@ test "the picks keep the awards, and their request gives the same report" with s
     result = json.parse(json_output)
     expect json.encode(result.at("substitutes").decode<Map<Text, List<Text>>>())
       == `{"Storm":["Uma"],"Echo":["Zoe"]}`
-    picked = `, {"type": "join", "dancer": "Uma", "routine": "Storm"}`
-      + `, {"type": "join", "dancer": "Zoe", "routine": "Echo"}`
-    expect result.at("request").decode<Request>()
-      == json.decode<Request>(changes_file.replace(`"Mia"}`, `"Mia"}` + picked))
+    var request = json.decode<Request>(changes_file)
+    request.changes += [joins("Uma", "Storm"), joins("Zoe", "Echo")]
+    expect result.at("request").decode<Request>() == request
 
     write_file("changes", result.at("request").json())
     expect with_section(first_section, run_command("rules team changes").stdout) == printed
@@ -420,13 +439,12 @@ test "a standby only takes the routines that they're listed for" with scenarios 
 test "two standbys join one routine, and another needs nobody" with scenarios {
   with_example(() => {
     add_uma()
-    changes = [
-      `{"type": "leave", "dancer": "Mia", "routine": "Storm"}`,
-      `{"type": "leave", "dancer": "Ava"}`,
-      `{"type": "leave", "dancer": "Dev", "routine": "Wren"}`,
-      `{"type": "leave", "dancer": "Bea", "routine": "Tides"}`,
-    ]
-    write_file("changes", one_change("2027-01-20", changes.join(", ")))
+    write_changes("2027-01-20", [
+      leaves("Mia", "Storm"),
+      leaves("Ava"),
+      leaves("Dev", "Wren"),
+      leaves("Bea", "Tides"),
+    ])
     printed = run_with(standbys_named(["Uma", "Elin", "Zoe"])).stdout
     expect printed.starts_with(
       example_date_line
@@ -442,7 +460,7 @@ test "two standbys join one routine, and another needs nobody" with scenarios {
 
 test "after the deadline nobody is picked, and that's no refusal" with scenarios {
   with_example(() => {
-    write_file("changes", one_change("2027-02-16", `{"type": "leave", "dancer": "Mia"}`))
+    write_changes("2027-02-16", [leaves("Mia")])
     first_section = substitutes_section([
       "Storm: too late for substitutes",
       "Echo: too late for substitutes",
@@ -464,7 +482,7 @@ test "an empty list of standbys helps nobody" with scenarios {
 
 test "if no routine is short, there's no section on substitutes" with scenarios {
   with_example(() => {
-    write_file("changes", one_change("2027-01-20", mia_for_zoe))
+    write_changes("2027-01-20", [swaps("Mia", "Zoe", "Tides")])
     expect run_with(standbys_named(["Ava"])) == run_command("rules team changes")
     expect run_with(standbys_named(["Ava"]), "--json").stdout.contains(`"substitutes": {}`)
   })
@@ -476,7 +494,7 @@ test "bad standbys are refused" with scenarios {
     expect run_with(`[{"dancer": "Zoe", "routine": "Echo"}]`).exit_code == 1
     expect run_command("rules team changes --standbys missing").exit_code == 2
 
-    write_file("changes", one_change("2027-02-16", ""))
+    write_changes("2027-02-16", [])
     expect run_with(standbys_named(["Uma"])) == refusal("standby 1: Uma isn't on the team")
   })
 }
@@ -530,7 +548,7 @@ test "the leaver can pay the change fees" with scenarios {
 
 test "a dancer who is swapped out is a leaver" with scenarios {
   with_example(() => {
-    write_file("changes", one_change("2027-01-20", mia_for_zoe))
+    write_changes("2027-01-20", [swaps("Mia", "Zoe", "Tides")])
     set_leavers_pay("true")
     expect bills_in(run_command("rules team changes").stdout) == """
         Lee gets back 65.00
@@ -550,10 +568,7 @@ test "a dancer who is swapped out is a leaver" with scenarios {
 
 test "a leaver's odd cent goes by the paid cast, and not by the changes" with scenarios {
   with_example(() => {
-    changes = ["Cleo", "Bea", "Ava"].map(
-      name => `{"type": "leave", "dancer": "` + name + `", "routine": "Storm"}`
-    )
-    write_file("changes", one_change("2027-01-20", changes.join(", ")))
+    write_changes("2027-01-20", ["Cleo", "Bea", "Ava"].map(name => leaves(name, "Storm")))
     set_leavers_pay("true")
     expect bills_in(run_command("rules team changes").stdout) == """
         Lee gets back 9.16
@@ -577,7 +592,7 @@ test "a leaver's odd cent goes by the paid cast, and not by the changes" with sc
 
 test "if nobody left, the new cast still shares the change fee" with scenarios {
   with_example(() => {
-    write_file("changes", one_change("2027-01-20", ava_joins_tides))
+    write_changes("2027-01-20", [joins("Ava", "Tides")])
     without = run_command("rules team changes")
     set_leavers_pay("true")
     expect run_command("rules team changes") == without
@@ -587,8 +602,7 @@ test "if nobody left, the new cast still shares the change fee" with scenarios {
 
 test "once refunds have ended, a leaver still isn't charged for the routine" with scenarios {
   with_example(() => {
-    bea_leaves = `{"type": "leave", "dancer": "Bea", "routine": "Tides"}`
-    write_file("changes", one_change("2027-02-16", bea_leaves))
+    write_changes("2027-02-16", [leaves("Bea", "Tides")])
     set_leavers_pay("true")
     printed = run_command("rules team changes").stdout
     expect printed.contains("\n    Mia owes 5.00 for Tides\n  Okafor owes nothing\n")
@@ -649,7 +663,7 @@ test "leavers_pay_change_fee has to be true or false" with scenarios {
 
 test "the picks' request keeps an empty list of changes" with scenarios {
   with_example(() => {
-    write_file("changes", one_change("2027-01-20", ""))
+    write_changes("2027-01-20", [])
     result = json.parse(run_with("[]", "--json").stdout)
     expect result.at("request").json() == `{"submitted":"2027-01-20","changes":[]}`
   })
@@ -679,7 +693,7 @@ test "the report gives the latest deadline that has passed, and not the last lis
     var rules = json.decode<Rules>(rules_file)
     rules.deadlines.reverse()
     write_file("rules", json.encode(rules))
-    write_file("changes", one_change("2027-02-16", `{"type": "leave", "dancer": "Mia"}`))
+    write_changes("2027-02-16", [leaves("Mia")])
     printed = run_command("rules team changes").stdout
     expect printed.starts_with("Submitted on 2027-02-16, after the deadline of 2027-02-15.\n\n")
     expect printed.ends_with("\nThe team owes 20.00.\n")
@@ -718,7 +732,7 @@ test "every report begins with its date and the latest deadline passed" (
 
 test "a routine that never qualified says so, even if its reason is still the same" with scenarios {
   with_example(() => {
-    write_file("changes", one_change("2027-01-20", ""))
+    write_changes("2027-01-20", [])
     printed = run_edited("team", "2016-05-14", "1916-05-14").stdout
     expect printed.contains("""
 
@@ -733,7 +747,7 @@ test "a routine that never qualified says so, even if its reason is still the sa
 
 test "a withdrawal says so if the paid entries were already over its limit" with scenarios {
   with_example(() => {
-    write_file("changes", one_change("2027-01-20", ""))
+    write_changes("2027-01-20", [])
     printed = run_edited("rules", `_dancer": 4`, `_dancer": 3`).stdout
     expect printed.contains("""
 
@@ -749,7 +763,7 @@ test "a withdrawal says so if the paid entries were already over its limit" with
 
 test "paid entries that just filled a limit weren't over it" with scenarios {
   with_example(() => {
-    write_file("changes", one_change("2027-01-20", ava_joins_tides.replace("Ava", "Dev")))
+    write_changes("2027-01-20", [joins("Dev", "Tides")])
     printed = run_command("rules team changes").stdout
     expect printed.contains("\n  Tides: Dev would be over the limit of 4 entries\n")
     expect not printed.contains("already over")

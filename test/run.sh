@@ -38,3 +38,12 @@ expect_text err 'no such file or folder'
 
 expect_exit 0 "$PROGRAM" --help
 expect_text out usage
+
+# Every write to /dev/full fails as it would on a full disk.
+to_full_disk() {
+  "$@" > /dev/full
+}
+
+expect_exit 3 to_full_disk "$PROGRAM" "$example/rules.json" "$example/team.json" \
+  "$example/changes.json"
+expect_text err 'the output is incomplete'

@@ -769,3 +769,104 @@ test "paid entries that just filled a limit weren't over it" with scenarios {
     expect not printed.contains("already over")
   })
 }
+
+// Puts the `entries` of a run with `--json` in the team, as a coach does before the next request.
+fn keep_entries(outcome: CommandResult) {
+  var team = json.decode<Team>(read_file("team") else panic("the example has this file"))
+  team.entries = json.decode<Amendment>(outcome.stdout).entries
+  write_file("team", json.encode(team))
+}
+
+test "a dancer who dropped out earlier is picked if she's still on standby" with scenarios {
+  with_example(() => {
+    keep_entries(run_with(standbys_named(["Mia", "Zoe"]), "--json"))
+    write_changes("2027-01-25", [leaves("Ava")])
+    with_mia = run_with(standbys_named(["Mia", "Zoe"])).stdout
+    expect with_mia.contains("\n  Storm: Mia joins\n")
+    expect with_mia.contains("\n    Mia owes 51.66 for Storm\n")
+    expect with_mia.ends_with("\nThe team owes 10.00.\n")
+
+    without_mia = run_with(standbys_named(["Zoe"])).stdout
+    expect without_mia.contains("\n  Storm: no standby helps\n")
+    expect without_mia.ends_with("\nThe team gets back 2.50.\n")
+  })
+}
+
+test "no discount survives a change, so a dropout can raise the bill" with scenarios {
+  with_example(() => {
+    write_changes("2027-01-10", [leaves("Ava", "Storm")])
+    printed = run_edited("team", "300", "240").stdout
+    expect printed.contains("\n    Ava gets back 40.00 for Storm\n")
+    for name in ["Bea", "Cleo", "Dev", "Elin", "Mia"] {
+      expect printed.contains("\n    {name} owes 15.00 for Storm\n")
+    }
+
+    expect printed.ends_with("\nThe team owes 35.00.\n")
+  })
+}
+
+test "changes to one routine can cost more in two requests than in one" with scenarios {
+  with_example(() => {
+    write_changes("2027-01-20", [leaves("Mia", "Storm"), joins("Zoe", "Storm")])
+    expect run_command("rules team changes").stdout.ends_with("\nThe team owes 10.00.\n")
+
+    write_changes("2027-01-20", [leaves("Mia", "Storm")])
+    expect run_command("rules team changes").stdout.ends_with("\nThe team gets back 2.50.\n")
+    keep_entries(run_command("rules team changes --json"))
+    write_changes("2027-01-20", [joins("Zoe", "Storm")])
+    expect run_command("rules team changes").stdout.ends_with("\nThe team owes 35.00.\n")
+  })
+}
+
+test "once refunds have ended, teammates can still pay a leaver's refund" with scenarios {
+  with_example(() => {
+    write_changes("2027-02-16", [leaves("Mia", "Storm")])
+    printed = run_command("rules team changes").stdout
+    expect printed.contains("\n  Storm     275.00      25.00       10.00  300.00       10.00\n")
+    expect printed.contains("\n    Mia gets back 25.00 for Storm\n")
+    for name in ["Ava", "Bea", "Cleo", "Dev", "Elin"] {
+      expect printed.contains("\n    {name} owes 7.00 for Storm\n")
+    }
+
+    expect printed.ends_with("\nThe team owes 10.00.\n")
+  })
+}
+
+test "the organizer can average ages in whole years" with scenarios {
+  with_example(() => {
+    printed = run_edited("rules", `"down"`, `"down", "basis": "whole_years"`).stdout
+    expect printed.contains("\n  Storm: Junior Small Group, age 10\n")
+    expect printed.contains("\n  Tides: Junior Duet/Trio, age 11\n")
+    expect printed.contains("\n  Neon: Junior Small Group, age 11\n")
+    expect printed.contains(
+      "\nNo longer eligible\n  Storm, for Top Large Group: it's now in Small Group\n\n"
+    )
+    expect printed.ends_with("\nThe team gets back 67.50.\n")
+  })
+}
+
+test "with no entries and no changes, the report has just the families" with scenarios {
+  with_example(() => {
+    write_file("team", json.encode(Team { ..json.decode<Team>(team_file), entries: [] }))
+    write_changes("2027-01-20", [])
+    expect run_command("rules team changes").stdout == example_date_line + """
+      Families
+        Lee owes nothing
+        Okafor owes nothing
+        Novak owes nothing
+        Rao owes nothing
+        Berg owes nothing
+        Silva owes nothing
+
+      The team owes nothing.
+
+      """
+  })
+}
+
+test "--json may be given twice" with scenarios {
+  with_example(() => {
+    once = run_command("rules team changes --json").stdout
+    expect run_command("rules team changes --json --json") == CommandResult { stdout: once }
+  })
+}

@@ -15,6 +15,7 @@ import ./src/organizer
 import ./src/picking
 import ./src/roster
 import ./src/routines
+import ./src/shares
 import ./src/standbys
 import ./src/teams
 
@@ -56,7 +57,7 @@ pub type Limit = organizer.Limit
 pub type LostAward = awards.LostAward
 pub type Shortfall = awards.Shortfall
 pub type Charge = charges.Charge
-pub type Share = families.Share
+pub type Share = shares.Share
 pub type Balances = families.Balances
 pub type Substitution = picking.Substitution
 pub type Pick = picking.Pick

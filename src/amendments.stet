@@ -5,11 +5,15 @@ import ./awards { LostAward, lists_every_loss, lost_awards }
 import ./charges { Charge, charge_for, fee_for, list_price, total_of }
 import ./deadlines
 import ./entry_limits { applies_to, are_within_limits, entry_count }
-import ./families { Balances, Share, by_family, divides_fairly, harm_nobody, owed_by, shares_of }
+import ./families { Balances, by_family, owed_by }
 import ./money { Money }
 import ./organizer { Limit, Rules, RulesError }
 import ./roster { Change, cast_after }
 import ./routines { Routine, reclassify }
+import ./shares {
+  Share, divides_fairly, fair_shares_harm_nobody, fair_shares_spare_new_cast, harm_nobody,
+  shares_of, spares_new_cast,
+}
 import ./teams { Entry, Team, TeamError }
 
 // Roster changes that are sent to the organizer together.
@@ -194,12 +198,7 @@ pub fn amend(rules: Rules, team: Team, request: Request) -> Amendment {
   charges = affected.map(routine => charge_for(rules, terms, routine))
   shares = shares_of(team, affected, charges, request.leavers_pay_change_fee)
   prove every index, routine in affected { harm_nobody(shares, routine) } by {
-    families.fair_shares_harm_nobody(
-      shares,
-      routine,
-      charges[index],
-      request.leavers_pay_change_fee,
-    )
+    fair_shares_harm_nobody(shares, routine, charges[index], request.leavers_pay_change_fee)
   }
 
   Amendment {
@@ -228,16 +227,14 @@ pub proof fn leavers_only_take_over_the_fee(
   claim identical(moved, Amendment { ..plain, shares: moved.shares, families: moved.families })
 
   // Nobody in a routine's new cast pays more for it.
-  claim every routine in plain.routines {
-    families.spares_new_cast(moved.shares, plain.shares, routine)
-  }
+  claim every routine in plain.routines { spares_new_cast(moved.shares, plain.shares, routine) }
 
   changed = plain.routines.filter(routine => not routine.is_unchanged())
   prove moved.routines == plain.routines and moved.charges == plain.charges
   prove every index, routine in changed {
-    families.spares_new_cast(moved.shares, plain.shares, routine)
+    spares_new_cast(moved.shares, plain.shares, routine)
   } by {
-    families.fair_shares_spare_new_cast(moved.shares, plain.shares, routine, plain.charges[index])
+    fair_shares_spare_new_cast(moved.shares, plain.shares, routine, plain.charges[index])
   }
 }
 

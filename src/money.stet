@@ -11,3 +11,8 @@ TooLarge is Shown {
 }
 
 pub fn add(a: Money, b: Money) -> Money { a.checked_add(b) else fail TooLarge {} }
+
+// Adds an amount to the total that's kept under this name.
+pub fn post(edit totals: Map<Text, Money>, name: Text, amount: Money) {
+  totals[name] = add(totals.get(name) else 0, amount)
+}

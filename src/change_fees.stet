@@ -2,10 +2,16 @@
 // asks for it to come out of the leavers' refunds.
 import ./charges { Charge }
 import ./dancer_balances {
-  DancerBalances, balances_before_change_fee, can_share, cents_of, equal_part, spread_evenly,
+  DancerBalances, balances_before_change_fee, can_share, cents_of, equal_part, part_at,
+  spread_evenly,
 }
 import ./money { Amount, Money, post }
 import ./routines { Routine }
+
+// The claims use this, and not `Routine.leavers`, so that a slip there can't hide.
+spec fn leavers_of(routine: Routine) -> [Text] {
+  routine.entry.cast.filter(dancer => not routine.cast.has(dancer))
+}
 
 // A payer's equal part of a fee, or their whole refund if that's less.
 spec fn deduction(balances: DancerBalances, fee: Amount, payers: [Text], name: Text) -> Int {
@@ -22,7 +28,7 @@ pub spec fn change_fee_part(
 ) -> Int {
   if not leavers_pay { return equal_part(fee.units, routine.cast, name) }
 
-  leavers = routine.entry.cast.filter(dancer => not routine.cast.has(dancer))
+  leavers = leavers_of(routine)
   covered = leavers.sum(leaver => deduction(before, fee, leavers, leaver))
   deduction(before, fee, leavers, name) + equal_part(fee.units - covered, routine.cast, name)
 }
@@ -87,7 +93,7 @@ fn deduct(edit balances: DancerBalances, fee: Amount, payers: [Text]) -> Amount 
       cents_of(balances, other) == cents_of(old balances, other) + taken
     }
 
-    part = Money.units(fee.units / payers.size + Int(index < fee.units % payers.size))
+    part = part_at(fee, payers.size, index)
     refund = max(-(balances.get(name) else 0), 0)
     deducted = min(part, refund)
     prove deducted.units == deduction(old balances, fee, payers, name)
@@ -117,7 +123,7 @@ pub proof fn change_fee_is_bounded(
       max(-cents_of(before, name), 0)
     }
 
-  leavers = routine.entry.cast.filter(dancer => not routine.cast.has(dancer))
+  leavers = leavers_of(routine)
   if leavers.size > 0 {
     deductions_stay_within_fee(before, fee, leavers, leavers.size)
   }

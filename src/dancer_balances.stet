@@ -16,6 +16,13 @@ pub spec fn equal_part(cents: Int, cast: [Text], name: Text) -> Int {
   cents / cast.size + if position < cents % cast.size { 1 } else { 0 }
 }
 
+// Returns the part of an amount that falls to the dancer at `index`, of `count` who share it.
+pub fn part_at(amount: Amount, count: Int, index: Int) -> Amount {
+  proved require 0 <= index < count
+
+  Money.units(amount.units / count + Int(index < amount.units % count))
+}
+
 // Before the change fee, a dancer owes their part of the new fee, less their part of what was paid.
 // If that leaves them a refund, some or all of it may be forfeited.
 pub spec fn is_own_part(cents: Int, name: Text, routine: Routine, charge: Charge) -> Bool {
@@ -79,8 +86,8 @@ pub fn spread_evenly(
 
   if amount == 0 { return }
 
-  cents_each = amount.units / names.size
-  odd_cents = amount.units % names.size
+  spec cents_each = amount.units / names.size
+  spec odd_cents = amount.units % names.size
   for index, name in names {
     invariant balances.values().sum().units
       == (old balances).values().sum().units
@@ -90,8 +97,8 @@ pub fn spread_evenly(
       cents_of(balances, other) == cents_of(old balances, other) + posting.sign * posted
     }
 
-    cents = cents_each + Int(index < odd_cents)
-    post(edit balances, name, Money.units(posting.sign * cents))
+    part = part_at(amount, names.size, index)
+    post(edit balances, name, Money.units(posting.sign * part.units))
   }
 }
 

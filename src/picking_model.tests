@@ -1,48 +1,16 @@
 // Checks `pick_substitutes` on generated competitions, against a coach who tries every choice by
-// hand with `amend`. That call has its own model, in model.tests.
+// hand with `amend`. That call has its own model, in plain_model.tests.
 import json
 import random
 import ./amendments { Amendment, Request }
-import ./model { Case, World, crowded_case, tangled_case }
-import ./organizer { Award }
+import ./generated_cases { World, crowded_case, tangled_case, tight_case }
 import ./picking { Pick, Substitution, pick_substitutes }
+import ./plain_model { Case }
 import ./roster { Change }
-import ./samples { born_aged, early, joins, leaves, sample_rules }
+import ./samples { early, joins, leaves }
 import ./standbys { Standby }
-import ./teams { Dancer, Entry, Team }
 
 data Trial { case: Case, standbys: List<Standby> }
-
-// Groups near the edges of their categories, under limits that are about full, so that a pick often
-// frees a place for one routine or takes it from another.
-fn tight_case(seed: u32) -> Case {
-  var rng = random.new(seed)
-  var case = Case { rules: sample_rules(), team: Team { dancers: Map(), entries: [] } }
-  case.rules.max_entries_per_dancer = 2 + rng.below(4)
-  for _, edit size in case.rules.sizes { size.max_entries_per_dancer = 1 + rng.below(3) }
-  for _, edit division in case.rules.divisions { division.max_entries = 1 + rng.below(5) }
-  for number in 0..12 {
-    born = born_aged(8 + rng.below(9))
-    case.team.dancers["dancer {number}"] = Dancer { family: "family {number % 5}", born }
-  }
-
-  for number in 0..7 {
-    cast = rng.sample(case.team.dancers.keys(), 1 + rng.below(6))
-    case.team.entries.push(Entry { title: "routine {number}", cast, paid: 200 })
-    case.casts.push(cast)
-  }
-
-  for number in 0..rng.below(4) {
-    case.rules.awards["award {number}"] = Award {
-      sizes: rng.sample(case.rules.sizes.keys(), 1 + rng.below(4)),
-      divisions: rng.sample(case.rules.divisions.keys(), 1 + rng.below(3)),
-      min_dancers: rng.below(7),
-      min_routines: rng.below(4),
-    }
-  }
-
-  case
-}
 
 // Adds a few dropouts to a case, and draws its standbys.
 fn Trial.new(take case: Case, seed: u32) -> Trial {

@@ -1,8 +1,19 @@
 // Reads the printed report back as a coach would, and compares it with the result. The wording of
 // the reasons is tested in main.tests.
-import dance_entries { Share }
-import ../model { World, tangled_case, varied_results }
+import dance_entries { Award, Share }
+import ../generated_cases { World, crowded_case, tangled_case }
+import ../plain_model { Case }
 import ../samples { early, sample_rules }
+
+// Returns results with their rules. In the crowded one, a single withdrawal loses many awards.
+fn varied_results(world: World, seed: u32) -> List<(Rules, Amendment)> {
+  var crowded = crowded_case(seed)
+  crowded.rules.awards = Map.of_pairs([
+    ("any", Award {}),
+    ("whole team", Award { min_routines: crowded.team.entries.size }),
+  ])
+  [world.case(), crowded].map(case => (case.rules, case.amended()))
+}
 
 // Returns the lines below a heading, without the indent that they all have.
 fn lines_under(report: Str, heading: Str) -> List<Text> {
@@ -61,6 +72,15 @@ fn remarks_by_title(report: Str) -> Map<Text, List<Text>> {
   }
 
   remarks
+}
+
+// Counts the paid entries that had a size and a division, and that the limit applied to.
+fn Case.paid_entries_under(self, limit: Limit) -> Int {
+  @as_paid().count(paid => match limit {
+    :dancer(name) => paid.cast.has(name)
+    :dancer_in_size(name, size) => paid.cast.has(name) and paid.category.size == size
+    :division(division) => paid.category.division == division
+  })
 }
 
 test "a withdrawal says just what was wrong with the entries as paid" (world: World, seed: u32) {

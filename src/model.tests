@@ -13,6 +13,7 @@ import ./teams { Team }
 
 type Requests = List<Steps> where it.size <= 3
 
+// What one dancer owes for one routine.
 fn cents_for(amendment: Amendment, title: Text, name: Text) -> Int {
   own = amendment.shares.filter(share => share.title == title and share.dancer == name)
   own.sum(share => share.adjustment.units)
@@ -105,14 +106,15 @@ test "a place goes to those who paid for it, and then in the coach's order" (
   case = each(world.case(), crowded_case(seed), tangled_case(seed))
   if case.breaks_a_limit(case.as_paid()) { return }
 
-  // A routine is settled once its rivals are. Those that wait for each other in a ring never are.
+  // A routine is settled once those ahead of it are. Those that wait for each other in a ring never
+  // are.
   var survives = Map<Int, Bool>()
-  all_asks = List.filled_by(case.casts.size, index => case.asks(index))
+  all_waits = case.waits()
   for _ in case.casts {
     for index, cast in case.casts {
-      asks = all_asks[index]
-      if asks.all(ask => ask.rivals().all(rival => survives.has(rival))) {
-        fits = asks.all(ask => ask.rivals().count(rival => survives[rival]) < ask.allowed)
+      waits = all_waits[index]
+      if waits.all(wait => wait.ahead().all(other => survives.has(other))) {
+        fits = waits.all(wait => wait.ahead().count(other => survives[other]) < wait.allowed)
         survives[index] = fits and case.plain_category(cast) is not none
       }
     }
@@ -130,11 +132,11 @@ test "even in a ring, a routine only gives way for asking for a new place" (
   if case.breaks_a_limit(case.as_paid()) { return }
 
   routines = case.amended().routines
-  for index, routine in routines {
-    if routine.after is not :withdrawn(:over_limit(_, _)) { continue }
-    expect case.asks(index).any(ask => {
-      earlier_survivors = ask.earlier_rivals.count(rival => routines[rival].after is :qualifies(_))
-      ask.paid_rivals.size + earlier_survivors >= ask.allowed
+  for index, waits in case.waits() {
+    if routines[index].after is not :withdrawn(:over_limit(_, _)) { continue }
+    expect waits.any(wait => {
+      earlier_survivors = wait.asking_ahead.count(other => routines[other].after is :qualifies(_))
+      wait.paid_ahead.size + earlier_survivors >= wait.allowed
     })
   }
 }
@@ -228,7 +230,7 @@ test "nobody gets back more than they paid, or pays for what they don't dance" (
     }
 
     for name in names {
-      cents = shares.filter(share => share.dancer == name).sum(share => share.adjustment.units)
+      cents = cents_for(amendment, entry.title, name)
       expect cents >= -part_of(entry.paid, entry.cast, name)
       if not survives or not routine.cast.has(name) { expect cents <= 0 }
     }
@@ -241,13 +243,12 @@ test "each dancer's share is within a cent of the fair one" (world: World) {
   for routine in amendment.routines {
     entry = routine.entry
     charge = amendment.charges.first_where(it => it.title == entry.title) else continue
-    shares = amendment.shares.filter(share => share.title == entry.title)
     dues = names.map(
       name => part_of(charge.fee, routine.cast, name) - part_of(entry.paid, entry.cast, name)
     )
     refunds = dues.filter(due => due < 0).sum()
     for index, name in names {
-      cents = shares.filter(share => share.dancer == name).sum(share => share.adjustment.units)
+      cents = cents_for(amendment, entry.title, name)
       forfeited = cents - dues[index] - part_of(charge.change_fee, routine.cast, name)
       if dues[index] >= 0 {
         expect forfeited == 0

@@ -142,38 +142,14 @@ fn Case.places(self, cast: [Text]) -> Map<Text, Size> {
   places
 }
 
-// A place that a routine newly asks for. Its rivals are the routines with a better right to one:
-// those that have paid for it, and those that ask for it too and are listed earlier.
-pub data Ask { allowed: Size, paid_rivals: List<Int>, earlier_rivals: List<Int> }
-
-pub fn Case.asks(self, index: Int) -> List<Ask> {
-  var asks = List<Ask>()
-  for place, allowed in @places(@casts[index]) {
-    if @places(@team.entries[index].cast).has(place) { continue }
-
-    var ask = Ask { allowed, paid_rivals: [], earlier_rivals: [] }
-    for other, entry in @team.entries {
-      if not @places(@casts[other]).has(place) { continue }
-      if @places(entry.cast).has(place) {
-        ask.paid_rivals.push(other)
-      } else if other < index {
-        ask.earlier_rivals.push(other)
-      }
-    }
-
-    asks.push(ask)
-  }
-
-  asks
-}
-
-pub fn Ask.rivals(self) -> List<Int> { @paid_rivals + @earlier_rivals }
-
 // A place that too many routines need, and those of them with a better right than this one. Those
 // that paid for it come first, and otherwise it goes by the coach's order.
-pub data Wait { place: Text, allowed: Size, ahead: List<Int> }
+pub data Wait { place: Text, allowed: Size, paid_ahead: List<Int>, asking_ahead: List<Int> }
 
-// Returns each routine's waits.
+pub fn Wait.ahead(self) -> List<Int> { @paid_ahead + @asking_ahead }
+
+// Returns each routine's waits. If the paid entries broke no limit, a routine only waits for places
+// that it newly asks for.
 pub fn Case.waits(self) -> List<List<Wait>> {
   paid_for = @team.entries.map(entry => @places(entry.cast))
   needed = @casts.map(cast => @places(cast))
@@ -183,14 +159,20 @@ pub fn Case.waits(self) -> List<List<Wait>> {
     ahead = indexes.filter(
       other => needed[other].has(place) and (not paid_for[other].has(place), other) < rank
     )
-    if ahead.size >= allowed { Wait { place, allowed, ahead } } else { none }
+    if ahead.size < allowed { return none }
+    Wait {
+      place,
+      allowed,
+      paid_ahead: ahead.filter(other => paid_for[other].has(place)),
+      asking_ahead: ahead.filter(other => not paid_for[other].has(place)),
+    }
   }))
 }
 
 pub fn is_in_ring(waits: [List<Wait>], index: Int) -> Bool {
   var reached = Set<Int>(), pending: List<Int> = [index]
   while pending.pop() is some(next) {
-    for other in waits[next].flat_map(wait => wait.ahead) {
+    for other in waits[next].flat_map(wait => wait.ahead()) {
       if reached.add(other) { pending.push(other) }
     }
   }
@@ -199,7 +181,7 @@ pub fn is_in_ring(waits: [List<Wait>], index: Int) -> Bool {
 }
 
 pub fn Wait.is_lost(self, routines: [Routine]) -> Bool {
-  @ahead.count(other => routines[other].after is :qualifies(_)) >= @allowed
+  @ahead().count(other => routines[other].after is :qualifies(_)) >= @allowed
 }
 
 // A dancer's cents of an amount that a cast shares equally.

@@ -1,5 +1,5 @@
 // Reads the printed report back as a coach would, and compares it with the result. The wording of
-// the reasons is tested in main.tests.
+// the reasons is tested in wording.tests.
 import dance_entries { Award, Share }
 import ../generated_cases { World, crowded_case, tangled_case }
 import ../plain_model { Case }

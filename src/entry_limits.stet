@@ -1,17 +1,10 @@
 // Keeps a team within the organizer's limits on entries, by withdrawing the routines that don't
-// fit. A routine takes one *place* under each limit that it counts toward.
-import ./organizer { Limit, Rules, Standing }
-import ./precedence { Need }
+// fit.
+import ./organizer { Limit, Rules }
+import ./places { Tally, counts_toward, needs_of, places }
+import ./precedence
 import ./routines { Routine }
 import ./teams { Team }
-
-pub spec fn counts_toward(cast: [Text], standing: Standing, limit: Limit) -> Bool {
-  standing is :qualifies(category) and match limit {
-    :dancer(name) => cast.has(name)
-    :dancer_in_size(name, size) => cast.has(name) and size == category.size
-    :division(division) => division == category.division
-  }
-}
 
 // The number of surviving routines that count toward a limit.
 pub spec fn entry_count(routines: [Routine], limit: Limit) -> Int {
@@ -86,48 +79,6 @@ pub spec fn applies_to(rules: Rules, team: Team, cast: [Text], limit: Limit, all
   }
 }
 
-pub fn places(cast: [Text], standing: Standing) -> Set<Limit> {
-  claim every limit: Limit { result.has(limit) == counts_toward(cast, standing, limit) }
-
-  var needed = Set<Limit>()
-  :qualifies(category) = standing else return needed
-  for name in cast {
-    needed.add(Limit.dancer(name))
-    needed.add(Limit.dancer_in_size(name, category.size))
-  }
-
-  needed.add(Limit.division(category.division))
-  needed
-}
-
-// How many places are taken under each limit.
-pub data Tally { counts: Map<Limit, Size> = Map() }
-
-fn Tally.count(self, limit: Limit) -> Size { @counts.get(limit) else 0 }
-
-pub fn Tally.add(edit self, needed: Set<Limit>) {
-  claim every limit: Limit {
-    @count(limit) == (old self).count(limit) + if needed.has(limit) { 1 } else { 0 }
-  }
-
-  for limit in needed { @counts.get_or_insert(limit, 0) += 1 }
-}
-
-pub fn Tally.is_full(self, rules: Rules, limit: Limit) -> Bool {
-  rules.max_entries(limit) is some(allowed) and @count(limit) >= allowed
-}
-
-// Returns the first of these limits that has no place left, and how many entries it allows.
-fn Tally.first_full(self, rules: Rules, needed: Set<Limit>) -> (Limit, Size)? {
-  for limit in needed {
-    if rules.max_entries(limit) is some(allowed) and @count(limit) >= allowed {
-      return (limit, allowed)
-    }
-  }
-
-  none
-}
-
 // Returns the limits that the entries were over as they were paid for. An entry that had no size or
 // no division took no place.
 pub fn exceeded_as_paid(rules: Rules, routines: [Routine]) -> Set<Limit> {
@@ -136,7 +87,7 @@ pub fn exceeded_as_paid(rules: Rules, routines: [Routine]) -> Set<Limit> {
     result.has(limit) == (rules.max_entries(limit) is some(allowed) and paid_count > allowed)
   }
 
-  var paid = Tally {}
+  var paid = Tally()
   for index, routine in routines {
     invariant every limit: Limit {
       paid.count(limit)
@@ -146,17 +97,7 @@ pub fn exceeded_as_paid(rules: Rules, routines: [Routine]) -> Set<Limit> {
     paid.add(places(routine.entry.cast, routine.before))
   }
 
-  var exceeded = Set<Limit>()
-  for limit, count in paid.counts {
-    if rules.max_entries(limit) is some(allowed) and count > allowed { exceeded.add(limit) }
-  }
-
-  exceeded
-}
-
-pub fn needs_of(routine: Routine) -> List<Need> {
-  paid_for = places(routine.entry.cast, routine.before)
-  places(routine.cast, routine.after).map(limit => Need { limit, is_paid_for: paid_for.has(limit) })
+  Set.of(paid.exceeded(rules).keys())
 }
 
 type Verdict = waiting | admitted | refused(Limit, Size)
@@ -171,7 +112,7 @@ fn Candidate.outcome(self) -> Routine {
   Routine { ..@routine, after: :withdrawn(:over_limit(limit, allowed)) }
 }
 
-type Admissions { rules: Rules, candidates: List<Candidate>, taken: Tally = Tally {} }
+type Admissions { rules: Rules, candidates: List<Candidate>, taken: Tally = Tally() }
   claim every limit: Limit {
     @taken.count(limit)
       == @candidates.count(candidate => candidate.verdict is :admitted and candidate.needs(limit))

@@ -5,9 +5,7 @@
 // places. Routines that each wait for the next form a *ring*, which the queues alone can't settle.
 import graph
 import ./organizer { Limit, Rules }
-
-// A routine needs a place under this limit.
-pub data Need { limit: Limit, is_paid_for: Bool }
+import ./places { Need, Tally }
 
 // `lost` has the limits whose places all went to routines that were ahead of this one.
 pub data Ruling { goes_on: Bool, lost: Set<Limit> = Set() }
@@ -17,17 +15,7 @@ pub data Ruling { goes_on: Bool, lost: Set<Limit> = Set() }
 type Contest { needs: List<List<Need>>, places_left: Map<Limit, Int> }
 
 fn Contest.new(rules: Rules, take needs: List<List<Need>>) -> Contest {
-  var demand = Map<Limit, Int>(), places_left = Map<Limit, Int>()
-  for own in needs {
-    for need in own { demand.increment(need.limit) }
-  }
-
-  for limit, count in demand {
-    if rules.max_entries(limit) is some(allowed) and count > allowed {
-      places_left[limit] = allowed
-    }
-  }
-
+  places_left = Tally.of(needs).exceeded(rules)
   for edit own in needs { own.retain(need => places_left.has(need.limit)) }
   Contest { needs, places_left }
 }

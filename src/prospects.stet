@@ -8,10 +8,10 @@
 // 3. Only the limits that are short of places decide who goes on. So two choices that give the
 //    routine the same shape have the same rank if they ask for the same of those places, or if the
 //    contest for them has the same winners.
-import ./entry_limits { Tally, needs_of, places }
 import ./organizer { Limit, Rules, Standing }
 import ./outcomes { Outcome, Rank }
-import ./precedence { Need }
+import ./places { Need, Tally, needs_of, places }
+import ./precedence
 import ./routines { Routine }
 import ./teams { Team }
 
@@ -27,7 +27,7 @@ pub type Prospects {
   team: read Team,
   with_nobody: read Outcome,
   index: Int,
-  taken: Tally = Tally {},  // The places of the other routines that go on.
+  taken: Tally = Tally(),  // The places of the other routines that go on.
   shut_out: Map<Int, Routine> = Map(),  // The others that are over a limit, as if they weren't.
   rivals: Map<Limit, List<Rival>> = Map(),  // For each limit whose places the others all want.
   overbooked: Set<Limit> = Set(),  // Those of the limits that are short even without this routine.
@@ -79,7 +79,7 @@ pub fn Prospects.is_worth_trying(edit self, joiners: [Text], to_beat: Rank) -> B
   if not (@best_ranks[shape] is some(rank) and rank < to_beat) { return false }
 
   asked = places(joiners, standing)
-  if not has_room(@rules, @taken, asked) { return false }
+  if not @taken.has_room(@rules, asked) { return false }
 
   @seen_needs.add((shape, asked.keys().filter(limit => @rivals.has(limit))))
     and @seen_survivors.add((shape, @survivors(@recast(joiners, standing))))
@@ -108,19 +108,15 @@ fn Prospects.survivors(self, recast: Routine) -> List<Bool> {
 // none if no such choice can win. The joiners' own places are left aside.
 fn Prospects.best_rank(self, recast: Routine) -> Rank? {
   needed = places(@with_nobody.routines[@index].cast, recast.after)
-  if not has_room(@rules, @taken, needed) { return none }
+  if not @taken.has_room(@rules, needed) { return none }
 
   var taken = copy @taken, routines = copy @with_nobody.routines
   taken.add(needed)
   routines[@index] = recast
   for other, routine in @shut_out {
-    if has_room(@rules, taken, places(routine.cast, routine.after)) { routines[other] = routine }
+    if taken.has_room(@rules, places(routine.cast, routine.after)) { routines[other] = routine }
   }
 
   best_case = Outcome(@rules, routines)
   if best_case.is_harmless(@with_nobody) { best_case.rank(@index) } else { none }
-}
-
-fn has_room(rules: Rules, taken: Tally, needed: Set<Limit>) -> Bool {
-  needed.all(limit => not taken.is_full(rules, limit))
 }

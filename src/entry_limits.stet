@@ -1,5 +1,10 @@
 // Keeps a team within the organizer's limits on entries, by withdrawing the routines that don't
 // fit.
+//
+// precedence.stet chooses who goes on, by a search that's only tested. So its rulings are taken as
+// advice, and `Admissions` decides each routine again by counting the places. That's the part
+// that's proved. A wrong ruling could favor the wrong routine, but couldn't break a limit or give a
+// false reason.
 import ./organizer { Limit, Rules }
 import ./places { Tally, counts_toward, needs_of, places }
 import ./precedence
@@ -112,6 +117,7 @@ fn Candidate.outcome(self) -> Routine {
   Routine { ..@routine, after: :withdrawn(:over_limit(limit, allowed)) }
 }
 
+// The verdicts so far, and the places of the routines that were admitted.
 type Admissions { rules: Rules, candidates: List<Candidate>, taken: Tally = Tally() }
   claim every limit: Limit {
     @taken.count(limit)
@@ -179,13 +185,16 @@ pub fn enforce(rules: Rules, routines: [Routine]) -> List<Routine> {
     }
   }
 
-  // The claims hold whatever the rulings are.
   rulings = precedence.rulings_for(rules, routines.map(needs_of))
   var admissions = Admissions { rules, candidates: routines.map(routine => Candidate { routine }) }
+
+  // The winners go first, or a loser that's listed earlier would take a winner's place.
   for index in 0..routines.size {
     if rulings[index].goes_on { admissions.decide(index, rulings[index].lost) }
   }
 
+  // Only now are the limits full, so that each loser can be refused over one that the survivors
+  // fill. The winners are already decided, and are passed over.
   for index in 0..routines.size {
     invariant every done in 0..index { admissions.candidates[done].verdict is not :waiting }
 

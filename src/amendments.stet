@@ -3,7 +3,7 @@ import json { Json }
 import time { Date }
 import ./awards { LostAward, lists_every_loss, lost_awards }
 import ./charges { Charge, charge_for, fee_for, list_price, total_of }
-import ./deadlines
+import ./deadlines { bars_substitutes }
 import ./entry_limits { applies_to, are_within_limits, entry_count }
 import ./families { Balances, by_family, owed_by }
 import ./money { Money }
@@ -46,145 +46,57 @@ LateSubstitute is Shown {
 
 // Works out what the roster changes do to the team's paid entries.
 pub fn amend(rules: Rules, team: Team, request: Request) -> Amendment {
-  // No entry goes missing.
+  spec is_too_late = bars_substitutes(rules.deadlines, request.submitted)
+
+  // The input. A result only comes from sound input, and that isn't refused.
+  claim (fails RulesError(_)) == not rules.is_sound()
+  claim if fails TeamError(_) { not team.is_sound(rules.age.on) }
+  claim if succeeds { team.is_sound(rules.age.on) and hides_nothing(rules, team) }
+
+  // The casts. No entry goes missing, and nobody joins after the deadline for substitutes. One who
+  // is in time isn't refused as late.
   claim if succeeds {
     result.routines.map(routine => routine.entry) == team.entries
   }
 
-  // Each cast is the one that the changes leave, and has no stranger and nobody twice.
-  claim if succeeds {
-    every routine in result.routines {
-      routine.cast == cast_after(routine.entry, request.changes) and team.can_field(routine.cast)
-    }
+  claim if succeeds { result.has_right_casts(team, request.changes) }
+  claim if succeeds and is_too_late {
+    every routine in result.routines { routine.has_no_substitute() }
   }
 
-  // The amended entries are just the routines that qualify. One that changed is paid up at its new
-  // price.
-  claim if succeeds {
-    survivors = result.routines.filter(routine => routine.after is :qualifies(_))
-    result.entries.size == survivors.size and every index, routine in survivors {
-      entry = result.entries[index]
-      if routine.is_unchanged() {
-        entry == routine.entry
-      } else {
-        entry.title == routine.entry.title
-          and entry.cast == routine.cast
-          and entry.paid.units == list_price(rules, routine)
-      }
-    }
-  }
+  claim if fails LateSubstitute(_) { is_too_late and adds_a_substitute(team, request.changes) }
 
-  // A routine either fits exactly one size and one division, or is withdrawn for a true reason.
-  claim if succeeds {
-    every routine in result.routines {
-      match routine.after {
-        :qualifies(category) => rules.fits_only(team.births(routine.cast), category)
-        :withdrawn(:over_limit(limit, allowed)) => {
-          is_full = entry_count(result.routines, limit) == allowed
-          is_full and applies_to(rules, team, routine.cast, limit, allowed)
-        }
-        :withdrawn(reason) => rules.rules_out(team.births(routine.cast), reason)
-      }
-    }
-  }
-
-  // No dancer or division has too many entries.
+  // The routines that go on, and those that are withdrawn.
+  claim if succeeds { result.has_true_standings(rules, team) }
   claim if succeeds { are_within_limits(rules, result.routines) }
+  claim if succeeds { result.enters_just_the_survivors(rules) }
 
-  // What a routine was before the changes, which decides the awards that it had, is right too.
-  claim if succeeds {
-    every routine in result.routines {
-      rules.gives(team.births(routine.entry.cast), routine.before)
-    }
-  }
-
-  // Just the awards that were lost are listed, each with a true reason.
+  // The awards. Just those that were lost are listed, each with a true reason.
   claim if succeeds { lists_every_loss(result.lost_awards, rules, result.routines) }
   claim if succeeds {
     every loss in result.lost_awards { loss.is_true(rules, result.routines) }
   }
 
-  // No loss is hidden by a list of sizes or divisions that shuts out every routine.
-  claim if succeeds {
-    every _, award in rules.awards { award.admits_a_category(rules) }
-  }
-
-  // Nobody joins a routine once the deadline for substitutes has passed.
-  claim if succeeds
-      and rules.deadlines.any(it => it.after < request.submitted and not it.allows_substitutes) {
-    every routine in result.routines { routine.has_no_substitute() }
-  }
-
-  // There's one charge for each routine that changed or was withdrawn, and no other.
-  claim if succeeds {
-    changed = result.routines.filter(routine => not routine.is_unchanged())
-    in_force = deadlines.terms_on(rules.deadlines, request.submitted)
-    result.charges.size == changed.size and every index, charge in result.charges {
-      charge.is_right(rules, in_force, changed[index]) and charge.does_no_harm(changed[index])
-    }
-  }
-
-  // The team's adjustment is the sum of the organizer's charges.
+  // The money, from the organizer's charges to the team, the dancers and their families.
+  claim if succeeds { result.has_right_charges(rules, request.submitted) }
   claim if succeeds {
     result.team_adjustment == result.charges.sum(charge => charge.adjustment)
   }
 
-  // Each dancer has their own part of each charge, on their own family's bill, and no other share.
-  claim if succeeds {
-    changed = result.routines.filter(routine => not routine.is_unchanged())
-    every index, routine in changed {
-      divides_fairly(result.shares, routine, result.charges[index], request.leavers_pay_change_fee)
-    }
-  }
-
-  claim if succeeds {
-    every share in result.shares {
-      share.is_on_own_bill(team) and any charge in result.charges { charge.title == share.title }
-    }
-  }
-
-  // Nobody gets back more than they paid, or is charged for a routine that they left or that didn't
-  // change.
+  claim if succeeds { result.has_fair_shares(team, request.leavers_pay_change_fee) }
   claim if succeeds {
     every routine in result.routines { harm_nobody(result.shares, routine) }
   }
 
-  // Each family has its own dancers' shares, and the families add up to the team.
-  claim if succeeds {
-    every family: Text {
-      (result.families.get(family) else 0) == owed_by(result.shares, family)
-    }
-  }
-
+  claim if succeeds { result.bills_each_family_its_shares() }
   claim if succeeds { result.families.values().sum() == result.team_adjustment }
 
-  // Every dancer has a family name, so strangers never share a nameless bill.
+  // Picking can foresee the routines and the lost awards, without working out the money.
   claim if succeeds {
-    every _, dancer in team.dancers { not dancer.family.is_blank() }
+    result.routines == routines_after(rules, team, request.changes)
   }
 
-  // No stray space before or after a family's name splits its bill in two.
-  claim if succeeds {
-    every _, dancer in team.dancers { dancer.has_trimmed_family() }
-  }
-
-  // Picking substitutes can foresee the routines and the lost awards, without working out the
-  // money.
-  claim if succeeds {
-    team.is_sound(rules.age.on)
-      and result.routines == routines_after(rules, team, request.changes)
-      and result.lost_awards == lost_awards(rules, result.routines)
-  }
-
-  // Sound rules and teams aren't refused, and nor is a substitute who is in time.
-  claim (fails RulesError(_)) == not rules.is_sound()
-  claim if fails TeamError(_) { not team.is_sound(rules.age.on) }
-  claim if fails LateSubstitute(_) {
-    rules.deadlines.any(it => it.after < request.submitted and not it.allows_substitutes)
-      and any entry in team.entries {
-        any name in cast_after(entry, request.changes) { not entry.cast.has(name) }
-      }
-  }
+  claim if succeeds { result.lost_awards == lost_awards(rules, result.routines) }
 
   rules.validate()
   team.validate(rules.age.on)
@@ -209,32 +121,6 @@ pub fn amend(rules: Rules, team: Team, request: Request) -> Amendment {
     team_adjustment: total_of(charges),
     shares,
     families: by_family(team, shares),
-  }
-}
-
-// Compares the result when leavers pay the change fee with the result when they don't.
-pub proof fn leavers_only_take_over_the_fee(
-  rules: Rules,
-  team: Team,
-  request: Request,
-  moved: Amendment,
-  plain: Amendment,
-) {
-  require identical(moved, amend(rules, team, Request { ..request, leavers_pay_change_fee: true }))
-  require identical(plain, amend(rules, team, Request { ..request, leavers_pay_change_fee: false }))
-
-  // It only changes who pays.
-  claim identical(moved, Amendment { ..plain, shares: moved.shares, families: moved.families })
-
-  // Nobody in a routine's new cast pays more for it.
-  claim every routine in plain.routines { spares_new_cast(moved.shares, plain.shares, routine) }
-
-  changed = plain.routines.filter(routine => not routine.is_unchanged())
-  prove moved.routines == plain.routines and moved.charges == plain.charges
-  prove every index, routine in changed {
-    spares_new_cast(moved.shares, plain.shares, routine)
-  } by {
-    fair_shares_spare_new_cast(moved.shares, plain.shares, routine, plain.charges[index])
   }
 }
 
@@ -263,5 +149,114 @@ fn refuse_substitutes(routines: [Routine]) {
     if joiners.first() is some(dancer) {
       fail LateSubstitute { title: routine.entry.title, dancer }
     }
+  }
+}
+
+// The terms of `amend`'s claims follow, in the same order.
+
+// No award's list of sizes or divisions shuts out every routine, which would hide a loss. No
+// family's name is blank or has a stray space at either end, which would merge or split a bill
+// unseen.
+spec fn hides_nothing(rules: Rules, team: Team) -> Bool {
+  (every _, award in rules.awards { award.admits_a_category(rules) })
+    and (every _, dancer in team.dancers { dancer.has_trimmed_family() })
+}
+
+// Each cast is the one that the changes leave, and has no stranger and nobody twice.
+spec fn Amendment.has_right_casts(self, team: Team, changes: [Change]) -> Bool {
+  every routine in @routines {
+    routine.cast == cast_after(routine.entry, changes) and team.can_field(routine.cast)
+  }
+}
+
+spec fn adds_a_substitute(team: Team, changes: [Change]) -> Bool {
+  any entry in team.entries {
+    any name in cast_after(entry, changes) { not entry.cast.has(name) }
+  }
+}
+
+// A routine either fits exactly one size and one division, or is withdrawn for a true reason. What
+// it was before the changes, which decides the awards that it had, is right too.
+spec fn Amendment.has_true_standings(self, rules: Rules, team: Team) -> Bool {
+  every routine in @routines {
+    rules.gives(team.births(routine.entry.cast), routine.before) and match routine.after {
+      :qualifies(category) => rules.fits_only(team.births(routine.cast), category)
+      :withdrawn(:over_limit(limit, allowed)) => {
+        is_full = entry_count(@routines, limit) == allowed
+        is_full and applies_to(rules, team, routine.cast, limit, allowed)
+      }
+      :withdrawn(reason) => rules.rules_out(team.births(routine.cast), reason)
+    }
+  }
+}
+
+// The amended entries are just the routines that qualify. One that changed is paid up at its new
+// price.
+spec fn Amendment.enters_just_the_survivors(self, rules: Rules) -> Bool {
+  survivors = @routines.filter(routine => routine.after is :qualifies(_))
+  @entries.size == survivors.size and every index, routine in survivors {
+    entry = @entries[index]
+    if routine.is_unchanged() {
+      entry == routine.entry
+    } else {
+      entry.title == routine.entry.title
+        and entry.cast == routine.cast
+        and entry.paid.units == list_price(rules, routine)
+    }
+  }
+}
+
+spec fn Amendment.changed_routines(self) -> [Routine] {
+  @routines.filter(routine => not routine.is_unchanged())
+}
+
+// There's one charge for each routine that changed or was withdrawn, and no other.
+spec fn Amendment.has_right_charges(self, rules: Rules, submitted: Date) -> Bool {
+  changed = @changed_routines()
+  in_force = deadlines.terms_on(rules.deadlines, submitted)
+  @charges.size == changed.size and every index, charge in @charges {
+    charge.is_right(rules, in_force, changed[index]) and charge.does_no_harm(changed[index])
+  }
+}
+
+// Each dancer has their own part of each charge, on their own family's bill, and no other share.
+spec fn Amendment.has_fair_shares(self, team: Team, leavers_pay: Bool) -> Bool {
+  changed = @changed_routines()
+  @charges.size == changed.size
+    and (every index, routine in changed {
+      divides_fairly(@shares, routine, @charges[index], leavers_pay)
+    })
+    and (every share in @shares {
+      share.is_on_own_bill(team) and any charge in @charges { charge.title == share.title }
+    })
+}
+
+spec fn Amendment.bills_each_family_its_shares(self) -> Bool {
+  every family: Text { (@families.get(family) else 0) == owed_by(@shares, family) }
+}
+
+// Compares the result when leavers pay the change fee with the result when they don't.
+pub proof fn leavers_only_take_over_the_fee(
+  rules: Rules,
+  team: Team,
+  request: Request,
+  moved: Amendment,
+  plain: Amendment,
+) {
+  require identical(moved, amend(rules, team, Request { ..request, leavers_pay_change_fee: true }))
+  require identical(plain, amend(rules, team, Request { ..request, leavers_pay_change_fee: false }))
+
+  // It only changes who pays.
+  claim identical(moved, Amendment { ..plain, shares: moved.shares, families: moved.families })
+
+  // Nobody in a routine's new cast pays more for it.
+  claim every routine in plain.routines { spares_new_cast(moved.shares, plain.shares, routine) }
+
+  changed = plain.changed_routines()
+  prove moved.routines == plain.routines and moved.charges == plain.charges
+  prove every index, routine in changed {
+    spares_new_cast(moved.shares, plain.shares, routine)
+  } by {
+    fair_shares_spare_new_cast(moved.shares, plain.shares, routine, plain.charges[index])
   }
 }

@@ -17,6 +17,11 @@ pub data Terms {
   allows_substitutes: Bool = true,
 }
 
+// A deadline for substitutes has passed.
+pub spec fn bars_substitutes(deadlines: [Deadline], submitted: Date) -> Bool {
+  deadlines.any(it => it.after < submitted and not it.allows_substitutes)
+}
+
 // Returns the strictest of each term among the deadlines that have passed. So their order doesn't
 // matter, and a later deadline needn't repeat an earlier one's terms.
 pub fn terms_on(deadlines: [Deadline], submitted: Date) -> Terms {

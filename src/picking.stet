@@ -1,7 +1,7 @@
 // Picks substitutes from the coach's standbys, for the routines that the changes leave short.
 import ./amendments { Amendment, Request, amend, routines_after }
 import ./awards
-import ./deadlines
+import ./deadlines { bars_substitutes }
 import ./organizer { Rules }
 import ./outcomes { Outcome }
 import ./prospects { Prospects }
@@ -67,8 +67,7 @@ pub fn pick_substitutes(
   }
 
   // Nobody is picked once the deadline for substitutes has passed.
-  claim if succeeds
-      and rules.deadlines.any(it => it.after < request.submitted and not it.allows_substitutes) {
+  claim if succeeds and bars_substitutes(rules.deadlines, request.submitted) {
     result.request == request
   }
 

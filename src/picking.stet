@@ -142,7 +142,7 @@ fn Plan.add_best_choice(edit self, rules: Rules, team: Team, index: Int, availab
 
   var best = copy self, prospects = Prospects(rules, team, @outcome, index)
   for names in choices {
-    if not prospects.is_worth_trying(names, best.outcome.rank(index)) { continue }
+    if not prospects.add_if_promising(names, best.outcome.rank(index)) { continue }
 
     joins = names.map(dancer => Change.join(Join { dancer, routine: routine.entry.title }))
     changes = @changes + joins

@@ -63,9 +63,12 @@ pub fn Prospects.new(rules: Rules, team: Team, with_nobody: Outcome, index: Int)
   prospects
 }
 
-// Returns false only if these joiners would do harm, or would rank no better than `to_beat` or a
-// choice that was worth trying before. `to_beat` must be at least as good as picking nobody.
-pub fn Prospects.is_worth_trying(edit self, joiners: [Text], to_beat: Rank) -> Bool {
+// Adds these joiners to the choices that are worth trying, and returns true if it did. The caller
+// then has to try them, since any later choice that would rank the same is left out.
+//
+// Returns false only if they would do harm, or would rank no better than `to_beat` or a choice that
+// was added before. `to_beat` must be at least as good as picking nobody.
+pub fn Prospects.add_if_promising(edit self, joiners: [Text], to_beat: Rank) -> Bool {
   routine = @with_nobody.routines[@index]
   standing = @rules.classify(@team.births(routine.cast) + @team.births(joiners))
   :qualifies(category) = standing else return false

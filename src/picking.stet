@@ -74,7 +74,7 @@ pub fn pick_substitutes(
   // A pick names just the dancers whom those joins add to its routine.
   claim if succeeds {
     every title, pick in result.picks {
-      pick.names() == joiners_in(result.request.changes[request.changes.size..], title)
+      joins_just(result.request.changes[request.changes.size..], title, pick.names())
     }
   }
 
@@ -128,6 +128,14 @@ spec fn adds_only_standbys(before: [Change], after: [Change], standbys: [Standby
     }
 }
 
+// The joins to this routine are of just these dancers, in this order. This
+// doesn't call `joiners_in`, so that a slip there can't hide.
+spec fn joins_just(changes: [Change], title: Text, names: [Text]) -> Bool {
+  own = changes.filter(change => change is :join(_) and change.is_for(title))
+  own.size == names.size
+    and every index, change in own { change is :join(join) and join.dancer == names[index] }
+}
+
 // Adds the best choice for the short routine at `index`, which may be nobody.
 fn Plan.add_best_choice(edit self, rules: Rules, team: Team, index: Int, available: [Standby]) {
   proved require rules.is_unambiguous() and team.is_sound(rules.age.on)
@@ -178,6 +186,8 @@ fn choices_for(routine: Routine, available: [Standby]) -> List<List<Text>> {
 }
 
 fn joiners_in(changes: [Change], title: Text) -> List<Text> {
+  claim joins_just(changes, title, result)
+
   changes.filter_map(change => if change is :join(join) and join.routine == title {
     join.dancer
   } else {
